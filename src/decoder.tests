@@ -1,0 +1,55 @@
+fn decode(format: Format, chunks: [[u8]], has_header: Bool = true) -> List<Record> {
+  var decoder = Decoder.new(Layout { format, has_header }), found = List<Record>()
+  for chunk in chunks { found.append(decoder.add(chunk)) }
+  found + decoder.end()
+}
+
+// Shows each record as its line number and its fields.
+fn shown(format: Format, output: [u8], has_header: Bool = true) -> List<Text> {
+  decode(format, [output], has_header).map(record => {
+    "{record.line}: " + record.fields.map(field => "{field.name}={field.value.text}").join(" ")
+  })
+}
+
+test "each line is a record, even a blank or an unfinished one" {
+  expect shown(:lines, "a\n\nb\r\nc") == ["1: line=a", "2: line=", "3: line=b\r", "4: line=c"]
+  expect shown(:lines, "") == []
+}
+
+test "cells are named by the header, or else by their number" {
+  expect shown(:csv, "b,a\r\n1,\"2,3\"\r\n4\r\n5,6,7\r\n")
+    == ["2: a=2,3 b=1", "3: b=4", "4: 3=7 a=6 b=5"]
+  expect shown(:csv, "x,y\n", has_header: false) == ["1: 1=x 2=y"]
+  expect shown(:tsv, "b\ta\r\n\"1\t2\r\n") == ["2: a=2 b=\"1"]
+  expect shown(:csv, "a,a\n2,1\n") == ["2: a=2 a=1"]
+}
+
+test "a CSV row may take several lines, or be blank" {
+  expect shown(:csv, "a\n\"x\n\ny\"\n\nz\n") == ["2: a=x\n\ny", "5: a=", "6: a=z"]
+}
+
+test "a malformed CSV row is still a record" {
+  expect shown(:csv, "a,b\n5\" nail,1\nx,2\n\"cut,\nshort")
+    == ["2: (unparsed)=5\" nail,1", "3: a=x b=2", "4: (unparsed)=\"cut,\nshort"]
+}
+
+test "bytes that aren't UTF-8 stay distinct" {
+  found = decode(each(Format.all), [[0xe9, '\n', 0xe8, '\n']], has_header: false)
+  expect found.size == 2 and found[0].fields != found[1].fields
+}
+
+table Piece | bytes: Str {
+  letter    | "é"
+  comma     | ","
+  tab       | "\t"
+  quote     | "\""
+  line_feed | "\n"
+  cr        | "\r"
+}
+
+test "the records hold all of the output, however it's cut" (format: Format, pieces: List<Piece>) {
+  output = pieces.map(piece => piece.bytes).join("") + "\n"
+  found = decode(format, [output], has_header: false)
+  expect found.map(record => record.text + "\n").join("") == output
+  expect decode(format, output.bytes.chunks(1).list(), has_header: false) == found
+}

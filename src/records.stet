@@ -1,0 +1,31 @@
+// What both versions' outputs are turned into, whatever their format.
+
+// Only JSON has types. In the other formats, every value is text.
+pub type ValueType = text | number | boolean | null | empty_container
+
+pub data Value { text: Text, value_type: ValueType = :text }
+
+// Fields are compared, grouped and given tolerances by `name`, such as "items[].price". Inside a
+// JSON array, `indexes` says which item this is.
+pub data Field { name: Text, value: Value, indexes: List<Int> = [] }
+
+pub type Record {
+  pub readonly line: Int,            // where it begins in its version's output, counted from 1
+  pub readonly text: Text,           // as it was written, without its last line feed
+  pub readonly fields: List<Field>,  // in the order of `Field.comes_before`
+}
+
+pub fn Field.comes_before(self, other: Field) -> Bool {
+  if @name == other.name { @indexes < other.indexes } else { @name < other.name }
+}
+
+// The sort is stable, so columns that share a name are compared in their order.
+pub fn Record.new(line: Int, take text: Text, take fields: List<Field>) -> Record {
+  fields.sort_with((a, b) => a.comes_before(b))
+  Record { line, text, fields }
+}
+
+// A record that isn't divided into fields.
+pub fn Record.whole(line: Int, text: Str, field_name: Str) -> Record {
+  Record.new(line, text, [Field { name: field_name, value: Value { text } }])
+}
