@@ -3,9 +3,10 @@
 import csv
 import streams
 import system
+import ./json_fields
 import ./records { Field, Record, Value }
 
-pub type Format = lines | csv | tsv
+pub type Format = lines | csv | tsv | jsonl
 
 pub data Layout { format: Format = :lines, has_header: Bool = true }
 
@@ -52,6 +53,10 @@ fn Decoder.read_line(edit self, line: Str) -> Record? {
   text = line.trim_suffix("\n")
   match @layout.format {
     :lines => Record.whole(@first_line, text, "line")
+    :jsonl => match json_fields.fields_of(text) {
+      some(fields) => Record.new(@first_line, text, fields)
+      none => Record.whole(@first_line, text, unparsed)
+    }
     :tsv => @read_row(text, text.trim_suffix("\r").split('\t').map(cell => copy cell))
     :csv => match @rows.add_line(line) {
       :row => @read_row(@row_text(), @rows.row)

@@ -33,6 +33,11 @@ test "a malformed CSV row is still a record" {
     == ["2: (unparsed)=5\" nail,1", "3: a=x b=2", "4: (unparsed)=\"cut,\nshort"]
 }
 
+test "a line that isn't JSON is still a record" {
+  expect shown(:jsonl, `{"b": 1, "a": "x"}` + "\r\noops\n\n")
+    == ["1: a=x b=1", "2: (unparsed)=oops", "3: (unparsed)="]
+}
+
 test "bytes that aren't UTF-8 stay distinct" {
   found = decode(each(Format.all), [[0xe9, '\n', 0xe8, '\n']], has_header: false)
   expect found.size == 2 and found[0].fields != found[1].fields

@@ -1,0 +1,56 @@
+// Flattens a JSON value into fields with names such as "address.city" and "items[].price".
+import json
+import ./records { Field, Value }
+
+// Returns none unless the text is JSON that can be read with nothing lost. The parser refuses a
+// repeated name, but it would read every half of a surrogate pair as the same character.
+pub fn fields_of(text: Str) -> List<Field>? {
+  if json.has_lone_surrogate(text) { return none }
+  document = json.parse_with(text, json.Options {}) catch _ { return none }
+  var fields = List<Field>()
+  add_fields(edit fields, document.root(), "", [])
+  fields
+}
+
+// The parser's limit on nesting bounds this recursion.
+fn add_fields(edit fields: List<Field>, node: json.Node, name: Str, indexes: [Int]) {
+  size_before = fields.size
+  value = match node.value() {
+    :text(text) => Value { text }
+    :number(text) => Value { text, value_type: :number }
+    :bool(truth) => Value { text: "{truth}", value_type: :boolean }
+    :null => Value { text: "null", value_type: :null }
+    :list(items) => {
+      var index = 0
+      for item in items {
+        add_fields(edit fields, item, "{name}[]", indexes + [index])
+        index += 1
+      }
+
+      if fields.size > size_before { return }
+      Value { text: "[]", value_type: :empty_container }
+    }
+    :object(members) => {
+      for member in members {
+        add_fields(edit fields, member.value, member_name(name, member.name), indexes)
+      }
+
+      if fields.size > size_before { return }
+      Value { text: `{}`, value_type: :empty_container }
+    }
+    :missing | :raw => panic("every value was parsed")
+  }
+
+  fields.push(Field { name: if name.is_empty() { "(value)" } else { name }, value, indexes })
+}
+
+const special_in_names = ascii_set(".[(\"")
+
+// A name that could be mistaken for a path is quoted, so that no two places share a name.
+fn member_name(parent: Str, name: Str) -> Text {
+  if name.is_empty() or name.find_in(special_in_names) is not none {
+    return "{parent}[{json.quote(name)}]"
+  }
+
+  if parent.is_empty() { name } else { "{parent}.{name}" }
+}
