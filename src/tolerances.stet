@@ -1,0 +1,80 @@
+// The differences that the user has declared to be harmless, field by field.
+import unicode
+import ./numbers { Number }
+import ./records { Value }
+
+// All that was declared for one field. The default excuses nothing.
+pub data Tolerance {
+  is_ignored: Bool = false,
+  ignores_case: Bool = false,
+  ignores_spacing: Bool = false,
+  absolute: Number? = none,
+  percent: Number? = none,  // of the old value
+}
+
+pub type Tolerances {
+  by_field: Map<Text, Tolerance> = Map(),
+  for_other_fields: Tolerance = Tolerance {},
+}
+
+pub data UnknownRule { rule: Text }
+
+// The field "*" stands for all those that have no rule of their own.
+pub fn Tolerances.declare(edit self, field: Str, rule: Str) {
+  if field == "*" { return @for_other_fields.add(rule) }
+  @by_field.get_or_insert(field, Tolerance {}).add(rule)
+}
+
+pub fn Tolerances.none_declared() -> Tolerances { Tolerances {} }
+
+pub fn Tolerances.for_field(self, name: Str) -> read Tolerance {
+  @by_field.get(name) else @for_other_fields
+}
+
+fn Tolerance.add(edit self, rule: Str) {
+  match rule {
+    "exact" => self = Tolerance {}
+    "ignore" => @is_ignored = true
+    "case" => @ignores_case = true
+    "space" => @ignores_spacing = true
+    else => {
+      limit = Number.read(rule.trim_suffix("%")) else fail UnknownRule { rule }
+      if limit.is_negative() { fail UnknownRule { rule } }
+      if rule.ends_with("%") { @percent = limit } else { @absolute = limit }
+    }
+  }
+}
+
+pub fn Tolerance.is_numeric(self) -> Bool { @absolute is not none or @percent is not none }
+
+pub fn Tolerance.accepts(self, was: Value, now: Value) -> Bool {
+  // A value that hasn't changed is never a difference.
+  claim if was == now { result }
+
+  // With nothing declared, nothing is excused.
+  claim if not (@is_ignored or @ignores_case or @ignores_spacing or @is_numeric()) {
+    result == (was == now)
+  }
+
+  // Only ignoring a field excuses a change of type, as from 1 to "1".
+  claim if was.value_type != now.value_type { result == @is_ignored }
+
+  if @is_ignored or was == now { return true }
+  if was.value_type != now.value_type { return false }
+  old_text = @normalize(was.text)
+  new_text = @normalize(now.text)
+  old_text == new_text or (@is_numeric() and @are_close(old_text, new_text))
+}
+
+// Removes whatever this tolerance ignores in a text.
+pub fn Tolerance.normalize(self, text: Str) -> Text {
+  spaced: Text = if @ignores_spacing { unicode.words(text).join(" ") } else { text }
+  if @ignores_case { unicode.fold_full(spaced) } else { spaced }
+}
+
+fn Tolerance.are_close(self, old_text: Str, new_text: Str) -> Bool {
+  was = Number.read(old_text) else return false
+  now = Number.read(new_text) else return false
+  (@absolute is some(limit) and now.is_within(limit, of: was))
+    or (@percent is some(percent) and now.is_within_percent(percent, of: was))
+}
