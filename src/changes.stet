@@ -1,0 +1,82 @@
+// Compares two records field by field, and says how each field changed.
+import unicode
+import ./numbers { Number }
+import ./records { Field, Record, Value }
+import ./tolerances { Tolerances }
+
+pub table How   | label: Str {
+  added         | "added"
+  removed       | "removed"
+  emptied       | "emptied"
+  filled        | "filled in"
+  retyped       | "changed type"
+  increased     | "increased"
+  decreased     | "decreased"
+  number_format | "number written differently"
+  spacing       | "changed spacing"
+  letter_case   | "changed case"
+  shortened     | "shortened"
+  extended      | "extended"
+  replaced      | "replaced"
+}
+
+pub data Change { field: Text, indexes: List<Int>, was: Value?, now: Value? }
+
+// Returns the differences that no tolerance excuses.
+pub fn between(was: Record, now: Record, tolerances: Tolerances) -> List<Change> {
+  var found = List<Change>(), i = 0, j = 0
+  while i < was.fields.size or j < now.fields.size {
+    old_field = was.fields.get(i)
+    new_field = now.fields.get(j)
+    if old_field is some(a) and not (new_field is some(b) and b.comes_before(a)) {
+      i += 1
+      if new_field is some(b) and not a.comes_before(b) {
+        j += 1
+        if a.value == b.value or tolerances.for_field(a.name).accepts(a.value, b.value) { continue }
+        found.push(change(a, a.value, b.value))
+      } else if not tolerances.for_field(a.name).is_ignored {
+        found.push(change(a, a.value, none))
+      }
+    } else {
+      b = now.fields[j]
+      j += 1
+      if not tolerances.for_field(b.name).is_ignored { found.push(change(b, none, b.value)) }
+    }
+  }
+
+  found
+}
+
+pub fn is_match(was: Record, now: Record, tolerances: Tolerances) -> Bool {
+  between(was, now, tolerances).is_empty()
+}
+
+fn change(field: Field, take was: Value?, take now: Value?) -> Change {
+  Change { field: field.name, indexes: field.indexes, was, now }
+}
+
+pub fn Change.how(self) -> How {
+  was = @was else return :added
+  now = @now else return :removed
+  if is_empty(was) != is_empty(now) {
+    return if is_empty(now) { :emptied } else { :filled }
+  }
+
+  if was.value_type != now.value_type { return :retyped }
+  if Number.read(was.text) is some(a) and Number.read(now.text) is some(b) {
+    order = b.compare(a)
+    return if order > 0 { :increased } else if order < 0 { :decreased } else { :number_format }
+  }
+
+  how_text_changed(was.text, now.text)
+}
+
+fn is_empty(value: Value) -> Bool { value.text.is_empty() or value.value_type is :null }
+
+fn how_text_changed(was: Str, now: Str) -> How {
+  if unicode.words(was).join("") == unicode.words(now).join("") { return :spacing }
+  if unicode.fold_full(was) == unicode.fold_full(now) { return :letter_case }
+  if was.starts_with(now) or was.ends_with(now) { return :shortened }
+  if now.starts_with(was) or now.ends_with(was) { return :extended }
+  :replaced
+}

@@ -1,0 +1,25 @@
+// Builds records and tolerances for the tests.
+import ./records { Field, Record, Value }
+import ./tolerances { Tolerances }
+
+// Reads a text such as "id=1;name=Ann". One with no "=" is a plain line.
+pub fn record(text: Str, line: Int = 1) -> Record {
+  if not text.contains("=") { return Record.whole(line, text, "line") }
+  fields = text.split(';').map(part => {
+    (name, value) = part.cut('=')
+    Field { name, value: Value { text: value else "" } }
+  })
+
+  Record.new(line, text, fields)
+}
+
+// Reads rules such as "price=0.01".
+pub fn declared(rules: [Str]) -> Tolerances {
+  var all = Tolerances.none_declared()
+  for rule in rules {
+    (field, some(limit)) = rule.cut('=') else panic("a rule has an =")
+    all.declare(field, limit) catch _ { panic("a test's rules are valid") }
+  }
+
+  all
+}
