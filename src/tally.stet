@@ -1,0 +1,89 @@
+// Counts the records, and groups the changed ones into kinds.
+import ./changes { Change, How }
+import ./records { Record }
+
+pub type Side = old_version | new_version
+
+pub data Counts { matched: Int = 0, changed: Int = 0, old_only: Int = 0, new_only: Int = 0 }
+
+// A matched or a changed pair has one record from each version.
+pub fn Counts.total(self, side: Side) -> Int {
+  @matched + @changed + match side {
+    :old_version => @old_only
+    :new_version => @new_only
+  }
+}
+
+pub data FieldChange { field: Text, how: How }
+
+// Changed records are of one kind if the same fields changed in the same ways.
+pub type Kind = List<FieldChange>
+
+pub data Example { old_line: Int, new_line: Int, changes: List<Change> }
+pub data Group { count: Int = 0, examples: List<Example> = [] }
+
+// Scattered changes to n fields can make 2^n kinds, so memory needs a limit on how many are kept.
+const default_max_kinds = 10_000
+
+pub type Tally {
+  max_examples: Size,
+  max_kinds: Size,
+  pub readonly counts: Counts = Counts {},
+  pub readonly tolerated: Int = 0,  // the matched pairs that needed a tolerance
+  pub readonly kinds: Map<Kind, Group> = Map(),
+  pub readonly ungrouped: Int = 0,  // the changed pairs whose kind there was no room for
+  pub readonly by_field: Map<FieldChange, Int> = Map(),
+  pub readonly old_only_examples: List<Record> = [],
+  pub readonly new_only_examples: List<Record> = [],
+}
+
+pub fn Tally.new(max_examples: Size, max_kinds: Size = default_max_kinds) -> Tally {
+  Tally { max_examples, max_kinds }
+}
+
+// `found` has the differences that no tolerance excuses.
+pub fn Tally.add_pair(edit self, was: Record, now: Record, take found: List<Change>) {
+  if found.is_empty() {
+    @counts.matched += 1
+    if was.fields != now.fields { @tolerated += 1 }
+    return
+  }
+
+  @counts.changed += 1
+  kind = kind_of(found)
+  for part in kind {
+    if @by_field.size < @max_kinds or @by_field.has(part) { @by_field.increment(part) }
+  }
+
+  if @kinds.size >= @max_kinds and not @kinds.has(kind) {
+    @ungrouped += 1
+    return
+  }
+
+  edit group = @kinds.get_or_insert(kind, Group {})
+  group.count += 1
+  if group.examples.size < @max_examples {
+    group.examples.push(Example { old_line: was.line, new_line: now.line, changes: found })
+  }
+}
+
+pub fn Tally.add_one_sided(edit self, side: Side, record: Record) {
+  match side {
+    :old_version => {
+      @counts.old_only += 1
+      if @old_only_examples.size < @max_examples { @old_only_examples.push(record) }
+    }
+    :new_version => {
+      @counts.new_only += 1
+      if @new_only_examples.size < @max_examples { @new_only_examples.push(record) }
+    }
+  }
+}
+
+// It doesn't matter to the kind which of an array's items changed, or how many.
+fn kind_of(found: [Change]) -> Kind {
+  var kind = found.map(change => FieldChange { field: change.field, how: change.how() })
+  kind.sort_by(part => (part.field[..], Int(part.how)))
+  kind.dedup()
+  kind
+}
