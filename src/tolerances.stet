@@ -3,13 +3,16 @@ import unicode
 import ./numbers { Number }
 import ./records { Value }
 
+// `rough` is for the search for pairs, where exact arithmetic would be too slow.
+pub data Limit { exact: Number, rough: F64 }
+
 // All that was declared for one field. The default excuses nothing.
 pub data Tolerance {
   is_ignored: Bool = false,
   ignores_case: Bool = false,
   ignores_spacing: Bool = false,
-  absolute: Number? = none,
-  percent: Number? = none,  // of the old value
+  absolute: Limit? = none,
+  percent: Limit? = none,  // of the old value
 }
 
 pub type Tolerances {
@@ -38,11 +41,20 @@ fn Tolerance.add(edit self, rule: Str) {
     "case" => @ignores_case = true
     "space" => @ignores_spacing = true
     else => {
-      limit = Number.read(rule.trim_suffix("%")) else fail UnknownRule { rule }
-      if limit.is_negative() { fail UnknownRule { rule } }
+      limit = read_limit(rule.trim_suffix("%")) else fail UnknownRule { rule }
       if rule.ends_with("%") { @percent = limit } else { @absolute = limit }
     }
   }
+}
+
+fn read_limit(text: Str) -> Limit? {
+  exact = try Number.read(text)
+  if exact.is_negative() { none } else { Limit { exact, rough: try text.to_float() } }
+}
+
+// About how far a new number may be from this old one.
+pub fn Tolerance.rough_margin(self, was: F64) -> F64 {
+  max(@absolute?.rough else 0.0, (@percent?.rough else 0.0) / 100.0 * was.abs())
 }
 
 pub fn Tolerance.is_numeric(self) -> Bool { @absolute is not none or @percent is not none }
@@ -75,6 +87,6 @@ pub fn Tolerance.normalize(self, text: Str) -> Text {
 fn Tolerance.are_close(self, old_text: Str, new_text: Str) -> Bool {
   was = Number.read(old_text) else return false
   now = Number.read(new_text) else return false
-  (@absolute is some(limit) and now.is_within(limit, of: was))
-    or (@percent is some(percent) and now.is_within_percent(percent, of: was))
+  (@absolute is some(limit) and now.is_within(limit.exact, of: was))
+    or (@percent is some(percent) and now.is_within_percent(percent.exact, of: was))
 }
