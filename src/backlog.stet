@@ -1,0 +1,69 @@
+// The records of one version that have arrived, and haven't been counted yet.
+import ./align { Window }
+import ./records { Record }
+
+// The longest run of added or missing records that can be seen across.
+pub type Lookahead = Int where 1 <= it <= 1_000_000_000
+
+// A window of large records holds fewer of them, so that they can't take all the memory.
+const bytes_per_record = 1024
+const min_window_size = 64
+
+pub type Backlog {
+  records: List<Record> = [],
+  offsets: List<Int> = [],  // how many bytes of records came before each
+  next_offset: Int = 0,
+  next: Size = 0,  // the records before this one have been counted
+  pub readonly received: Int = 0,
+  pub readonly has_ended: Bool = false,
+} where next <= records.size
+
+pub fn Backlog.new() -> Backlog { Backlog {} }
+
+pub fn Backlog.size(self) -> Size { @records.size - @next }
+
+pub fn Backlog.add(edit self, take arrived: List<Record>) {
+  // Waiting until half of the list is stale keeps the cost of moving the rest low.
+  if @next >= @size() {
+    stale = @next
+    @next = 0
+    @records.remove_range(0, stale)
+    @offsets.remove_range(0, stale)
+  }
+
+  for record in arrived {
+    @offsets.push(@next_offset)
+    @next_offset += record.text.size
+  }
+
+  @received += arrived.size
+  @records.append(arrived)
+}
+
+pub fn Backlog.end(edit self) { @has_ended = true }
+
+pub fn Backlog.first(self) -> read Record {
+  require @size() > 0
+
+  @records[@next]
+}
+
+pub fn Backlog.drop_first(edit self) {
+  require @size() > 0
+
+  @next += 1
+}
+
+// Returns none until enough has arrived that more couldn't change the window. That's why timing has
+// no effect on the result.
+pub fn Backlog.window(self, lookahead: Lookahead) -> Window? {
+  offsets = @offsets[@next..]
+  max_bytes = 2 * lookahead * bytes_per_record
+  fitting = offsets.partition_point(offset => offset - offsets[0] < max_bytes)
+  size = min(max(fitting, min_window_size), 2 * lookahead)
+  if @size() > size {
+    return Window { records: @records[@next..@next + size], is_last: false }
+  }
+
+  if @has_ended { Window { records: @records[@next..], is_last: true } } else { none }
+}

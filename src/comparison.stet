@@ -1,0 +1,104 @@
+// Compares two outputs as their records arrive, in any interleaving.
+import ./align { Plan }
+import ./backlog { Backlog, Lookahead }
+import ./changes
+import ./records { Record }
+import ./tally { Side, Tally }
+import ./tolerances { Tolerances }
+
+pub type Comparison {
+  pub readonly tolerances: Tolerances,
+  lookahead: Lookahead,
+  pub readonly olds: Backlog,
+  pub readonly news: Backlog,
+  pub readonly tally: Tally,
+}
+
+pub fn Comparison.new(
+  take tolerances: Tolerances,
+  lookahead: Lookahead,
+  max_examples: Size,
+) -> Comparison {
+  Comparison { tolerances, lookahead, olds: Backlog(), news: Backlog(), tally: Tally(max_examples) }
+}
+
+// `is_last` says that this version's output ends with these records.
+pub fn Comparison.add(edit self, side: Side, take records: List<Record>, is_last: Bool) {
+  edit queue = match side {
+    :old_version => @olds
+    :new_version => @news
+  }
+
+  queue.add(records)
+  if is_last { queue.end() }
+  while @count_next() {}
+}
+
+// Whether the comparison is waiting for this version. If it isn't, more records would only take up
+// memory, so the caller should hold them back.
+pub fn Comparison.needs(self, side: Side) -> Bool {
+  match side {
+    :old_version => is_needed(@olds, @news, @lookahead)
+    :new_version => is_needed(@news, @olds, @lookahead)
+  }
+}
+
+fn is_needed(queue: Backlog, other: Backlog, lookahead: Lookahead) -> Bool {
+  if queue.has_ended { return false }
+  queue.size() == 0 or (other.size() > 0 and queue.window(lookahead) is none)
+}
+
+pub fn Comparison.is_finished(self) -> Bool {
+  @olds.has_ended and @news.has_ended and @olds.size() == 0 and @news.size() == 0
+}
+
+// Counts one or more records, or returns false if more have to arrive first.
+fn Comparison.count_next(edit self) -> Bool {
+  if @olds.size() > 0 and @news.size() > 0 {
+    if changes.is_match(@olds.first(), @news.first(), @tolerances) {
+      @count_pair([])
+      return true
+    }
+
+    olds = @olds.window(@lookahead) else return false
+    news = @news.window(@lookahead) else return false
+    @follow(align.plan(olds, news, @tolerances))
+  } else if @olds.size() > 0 and @news.has_ended {
+    @count_one_sided(@olds.size(), 0)
+  } else if @news.size() > 0 and @olds.has_ended {
+    @count_one_sided(0, @news.size())
+  } else {
+    return false
+  }
+
+  true
+}
+
+fn Comparison.follow(edit self, plan: Plan) {
+  var old_at = 0, new_at = 0
+  for pair in plan.pairs {
+    @count_one_sided(pair.old_at - old_at, pair.new_at - new_at)
+    @count_pair(changes.between(@olds.first(), @news.first(), @tolerances))
+    (old_at, new_at) = (pair.old_at + 1, pair.new_at + 1)
+  }
+
+  @count_one_sided(plan.old_count - old_at, plan.new_count - new_at)
+}
+
+fn Comparison.count_pair(edit self, take found: List<changes.Change>) {
+  @tally.add_pair(@olds.first(), @news.first(), found)
+  @olds.drop_first()
+  @news.drop_first()
+}
+
+fn Comparison.count_one_sided(edit self, old_count: Size, new_count: Size) {
+  for _ in 0..old_count {
+    @tally.add_one_sided(:old_version, @olds.first())
+    @olds.drop_first()
+  }
+
+  for _ in 0..new_count {
+    @tally.add_one_sided(:new_version, @news.first())
+    @news.drop_first()
+  }
+}
