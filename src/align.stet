@@ -1,4 +1,5 @@
 // Finds the place again, once the next records of the two outputs don't match.
+import ./anchors
 import ./changes
 import ./nearby { Pair }
 import ./records { Record }
@@ -9,7 +10,13 @@ import ./tolerances { Tolerances }
 pub data Window { records: [Record], is_last: Bool }
 
 // Settles the first `old_count` and `new_count` records. Those in no pair are on one side only.
-pub data Plan { pairs: List<Pair> = [], old_count: Size = 0, new_count: Size = 0 }
+// `is_guess` means that there was little to go by, so their partners may be out of sight.
+pub data Plan {
+  pairs: List<Pair> = [],
+  old_count: Size = 0,
+  new_count: Size = 0,
+  is_guess: Bool = false,
+}
 
 pub fn plan(olds: Window, news: Window, tolerances: Tolerances) -> Plan {
   require olds.records.size > 0, news.records.size > 0
@@ -42,10 +49,51 @@ fn is_one_extra(longer: Window, shorter: Window, is_match: fn(Record, Record) ->
 fn search(olds: Window, news: Window, tolerances: Tolerances) -> Plan {
   old_sketches = olds.records.map(record => Sketch(record, tolerances))
   new_sketches = news.records.map(record => Sketch(record, tolerances))
-  var pairs = List<Pair>()
-  end = Pair { old_at: old_sketches.size, new_at: new_sketches.size }
-  nearby.add_pairs(edit pairs, old_sketches, new_sketches, Pair { old_at: 0, new_at: 0 }, end)
-  settle(pairs, olds, news)
+  found = anchors.find(old_sketches, new_sketches)
+  pairs = best_pairs(old_sketches, new_sketches, found)
+  matches = pairs.count(pair => old_sketches[pair.old_at].seems_to_match(new_sketches[pair.new_at]))
+  var settled = settle(pairs, olds, news)
+  settled.is_guess = not (olds.is_last and news.is_last)
+    and 4 * max(found.size, matches) < min(settled.old_count, settled.new_count)
+  settled
+}
+
+// A few anchors may be chance, or records that moved, so they're only used if that's no worse. Many
+// are trusted outright: in data with few values, chance matches can outnumber the true ones in
+// sight.
+fn best_pairs(olds: [Sketch], news: [Sketch], found: [Pair]) -> List<Pair> {
+  anchored = pairs_around(olds, news, found)
+  if found.is_empty() or 4 * found.size >= min(olds.size, news.size) { return anchored }
+  plain = pairs_around(olds, news, [])
+  if total_gain(olds, news, plain) > total_gain(olds, news, anchored) { plain } else { anchored }
+}
+
+fn total_gain(olds: [Sketch], news: [Sketch], pairs: [Pair]) -> Int {
+  pairs.sum(pair => olds[pair.old_at].gain(news[pair.new_at]))
+}
+
+// Returns the anchors, along with the pairs in the gaps around them.
+fn pairs_around(olds: [Sketch], news: [Sketch], found: [Pair]) -> List<Pair> {
+  var pairs = List<Pair>(), start = Pair { old_at: 0, new_at: 0 }
+  for anchor in found {
+    // Matches that lead up to an anchor belong with it, and not with the far side of a long gap.
+    var end = anchor
+    while end.old_at > start.old_at
+        and end.new_at > start.new_at
+        and olds[end.old_at - 1].seems_to_match(news[end.new_at - 1]) {
+      end = Pair { old_at: end.old_at - 1, new_at: end.new_at - 1 }
+    }
+
+    nearby.add_pairs(edit pairs, olds, news, start, end)
+    for step in 0..=anchor.old_at - end.old_at {
+      pairs.push(Pair { old_at: end.old_at + step, new_at: end.new_at + step })
+    }
+
+    start = Pair { old_at: anchor.old_at + 1, new_at: anchor.new_at + 1 }
+  }
+
+  nearby.add_pairs(edit pairs, olds, news, start, Pair { old_at: olds.size, new_at: news.size })
+  pairs
 }
 
 // A record near the end of a window may have its partner just out of sight. So a plan stops as soon

@@ -12,6 +12,8 @@ pub type Comparison {
   pub readonly olds: Backlog,
   pub readonly news: Backlog,
   pub readonly tally: Tally,
+  // The old and new lines at which the alignment first had to be guessed.
+  pub readonly first_guess: (Int, Int)? = none,
 }
 
 pub fn Comparison.new(
@@ -75,6 +77,10 @@ fn Comparison.count_next(edit self) -> Bool {
 }
 
 fn Comparison.follow(edit self, plan: Plan) {
+  if plan.is_guess and @first_guess is none {
+    @first_guess = (@olds.first().line, @news.first().line)
+  }
+
   var old_at = 0, new_at = 0
   for pair in plan.pairs {
     @count_one_sided(pair.old_at - old_at, pair.new_at - new_at)

@@ -1,3 +1,4 @@
+import random
 import ./samples { declared, record }
 import ./tally { Counts }
 
@@ -96,4 +97,58 @@ test "a window holds fewer records if they're large" {
   var queue = Backlog()
   queue.add(numbered(List.filled(150, "x".repeat(2048))))
   expect queue.window(100)?.records.size == 100
+}
+
+type Data = distinct_rows | few_values | two_values | noisy_numbers
+
+// Returns the old and the new form of each record, which match under "reading=0.01".
+fn sample(kind: Data, size: Size) -> (List<Text>, List<Text>) {
+  var rng = random.new(1)
+  olds = List.filled_by(size, n => match kind {
+    :distinct_rows => "id={n};country=NZ;state=active;plan={rng.below(3)}"
+    :few_values => "{rng.below(50)}"
+    :two_values => "{rng.below(2)}"
+    :noisy_numbers => "reading={rng.below(1000)}.{rng.below(10)}0"
+  })
+
+  (olds, if kind is :noisy_numbers { olds.map(text => text + "01") } else { olds })
+}
+
+test "it finds its place after a long gap" {
+  (olds, news) = sample(each(Data.all), 2000)
+  from = each(0, 700, 1400)
+  shorter = without(news, from, 400)
+  expect counts(olds, shorter, ["reading=0.01"], 500) == Counts { matched: 1600, old_only: 400 }
+  expect counts(shorter, olds, ["reading=0.01"], 500) == Counts { matched: 1600, new_only: 400 }
+}
+
+test "it keeps its place through scattered omissions" {
+  (olds, news) = sample(each(Data.all), 1500)
+  kept = List.filled_by(1500, n => n).filter(n => n % 37 != 0).map(n => news[n])
+  expect counts(olds, kept, ["reading=0.01"], 200) == Counts { matched: 1459, old_only: 41 }
+}
+
+test "it finds its place when every record changed, and row numbers shift" {
+  kept = List.filled_by(1000, n => n).filter(n => n % 10 != 0 and not 300 <= n < 600)
+  olds = List.filled_by(1000, n => "row={n};id=u{n};mail=m{n}@example.org;day=1/2/27")
+  news = List.filled_by(kept.size, row => {
+    "row={row};id=u{kept[row]};mail=m{kept[row]}@example.org;day=2027-02-01"
+  })
+
+  comparison = compare(olds, news, lookahead: 400)
+  expect comparison.tally.counts == Counts { changed: 630, old_only: 370 }
+  expect comparison.tally.by_field.keys().map(part => part.field) == ["day", "row"]
+  expect comparison.first_guess is none
+}
+
+test "a record that moved doesn't pull the rest out of line" {
+  repeating = List.filled_by(600, n => "a={n % 2};b=same")
+  expect counts(["c=moved"] + repeating, repeating + ["c=moved"])
+    == Counts { matched: 600, old_only: 1, new_only: 1 }
+}
+
+test "a gap that's too long to see across is reported" {
+  (olds, news) = sample(:distinct_rows, 1000)
+  expect compare(olds, without(news, 10, 300), lookahead: 100).first_guess == (11, 11)
+  expect compare(olds, without(news, 10, 300), lookahead: 300).first_guess is none
 }
