@@ -1,0 +1,204 @@
+// Writes the result for a person to read. All that came from a version is escaped first.
+import printf
+import system
+import unicode
+import unix
+import ./changes { Change }
+import ./comparison { Comparison }
+import ./records { Record, Value }
+import ./tally { FieldChange, Tally }
+import ./verdict { Ending, Verdict }
+
+// What's known of a version apart from its records. `errors` is the end of its standard error.
+pub data Run { ending: Ending, header: List<Text>? = none, errors: List<u8> = [] }
+
+pub data Outcome { old_run: Run, new_run: Run, comparison: Comparison }
+
+pub fn Outcome.verdict(self) -> Verdict {
+  verdict.judge(@old_run.ending, @new_run.ending, @comparison.tally.counts, @has_same_header())
+}
+
+fn Outcome.has_same_header(self) -> Bool {
+  @compared_columns(@old_run) == @compared_columns(@new_run)
+}
+
+fn Outcome.compared_columns(self, run: Run) -> List<Text> {
+  (run.header else []).filter(name => not @comparison.tolerances.for_field(name).is_ignored)
+}
+
+pub fn Outcome.text(self, max_listed: Size) -> Text {
+  totals = @comparison.tally
+  sections = [
+    headline(@verdict()),
+    run_text("old", @old_run, @comparison.olds.received)
+      + run_text("new", @new_run, @comparison.news.received),
+    counts_text(totals),
+    @guess_text(),
+    @header_text(),
+    kinds_text(totals, max_listed),
+    fields_text(totals, max_listed),
+    one_sided_text("old", totals.counts.old_only, totals.old_only_examples),
+    one_sided_text("new", totals.counts.new_only, totals.new_only_examples),
+  ]
+  sections.filter(section => not section.is_empty()).join("\n")
+}
+
+fn headline(answer: Verdict) -> Text {
+  match answer {
+    :equivalent => "EQUIVALENT\n"
+    :different => "DIFFERENT\n"
+    :abnormal => "INCONCLUSIVE: a version ended abnormally\n"
+  }
+}
+
+fn run_text(name: Str, run: Run, records: Int) -> Text {
+  var text = "{name}: {records.with_noun("record")}, {ending_text(run.ending)}\n"
+  if not run.ending.is_normal() {
+    for line in run.errors.utf8_lossy().lines().last_items(5) {
+      text.add("  | {printf.replace_control_chars(line)}\n")
+    }
+  }
+
+  text
+}
+
+fn ending_text(ending: Ending) -> Text {
+  match ending {
+    :exited(code) => "exited with {code}"
+    :killed(number) => match unix.SignalKind.of_number(number) {
+      some(signal) => "was killed by SIG{signal.name.upper_ascii()}"
+      none => "was killed by signal {number}"
+    }
+    :timed_out => "ran out of time"
+    :left_processes => "exited while a process that it started was still running"
+    :stopped => "had to be stopped"
+    :not_started => "couldn't be started"
+  }
+}
+
+fn counts_text(totals: Tally) -> Text {
+  remark: Text = if totals.tolerated > 0 {
+    " ({totals.tolerated.with_commas()} within tolerance)"
+  } else {
+    ""
+  }
+
+  count_table([
+    (totals.counts.matched, "matched{remark}"),
+    (totals.counts.changed, "changed"),
+    (totals.counts.old_only, "only in old"),
+    (totals.counts.new_only, "only in new"),
+  ])
+}
+
+fn count_table(rows: [(Int, Text)]) -> Text {
+  width = rows.map(((count, _)) => count.with_commas().size).max() else 0
+  rows.map(((count, label)) => "  {count.with_commas().pad_start(width)}  {label}\n").join("")
+}
+
+fn Outcome.guess_text(self) -> Text {
+  (old_line, new_line) = @comparison.first_guess else return ""
+  "Warning: from old line {old_line} and new line {new_line}, the outputs had too little in common\n"
+    + "to be sure of the alignment. If a long run is missing there, raise --lookahead.\n"
+}
+
+fn Outcome.header_text(self) -> Text {
+  if @has_same_header() { return "" }
+  "The headers differ\n  old: {columns_text(@old_run)}\n  new: {columns_text(@new_run)}\n"
+}
+
+fn columns_text(run: Run) -> Text { (run.header else return "(none)").map(quoted).join(", ") }
+
+fn kinds_text(totals: Tally, max_listed: Size) -> Text {
+  if totals.counts.changed == 0 { return "" }
+  var text = "Changed records, by kind\n", unlisted = totals.counts.changed
+  for entry in totals.kinds.entry_list()
+      .sorted_by(each => -each.value.count)
+      .first_items(max_listed) {
+    unlisted -= entry.value.count
+    text.add("  {entry.value.count.with_noun("record")}: {entry.key.map(change_name).join(", ")}\n")
+    for example in entry.value.examples {
+      text.add("    old line {example.old_line}, new line {example.new_line}\n")
+      for change in example.changes { text.add("      {change_text(change)}\n") }
+    }
+  }
+
+  if unlisted > 0 {
+    text.add("  {unlisted.with_noun("record")} of other kinds\n")
+  }
+
+  text
+}
+
+// With one field to each kind, this would only repeat the list of kinds.
+fn fields_text(totals: Tally, max_listed: Size) -> Text {
+  if not totals.kinds.any((kind, _) => kind.size > 1) { return "" }
+  ranked = totals.by_field.entry_list().sorted_by(entry => -entry.value)
+  rows = ranked.first_items(max_listed).map(entry => (entry.value, change_name(entry.key)))
+  rest = if ranked.size > max_listed { "  and others\n" } else { "" }
+  "Changed records, by field\n{count_table(rows)}{rest}"
+}
+
+fn one_sided_text(name: Str, count: Int, examples: [Record]) -> Text {
+  if count == 0 { return "" }
+  "Only in {name}: {count.with_noun("record")}\n"
+    + examples.map(record => "  line {record.line}: {excerpt(record.text, 0)}\n").join("")
+}
+
+fn change_name(part: FieldChange) -> Text { "{excerpt(part.field, 0)} {part.how.label}" }
+
+fn change_text(change: Change) -> Text {
+  var place = copy change.field
+  for index in change.indexes {
+    if place.cut_text("[]") is (before, some(after)) { place = "{before}[{index}]{after}" }
+  }
+
+  focus = common_prefix(change.was?.text else "", change.now?.text else "")
+  "{excerpt(place, 0)}: {value_text(change.was, focus)} -> {value_text(change.now, focus)}"
+}
+
+fn common_prefix(a: Str, b: Str) -> Size {
+  var size = 0
+  while size < min(a.size, b.size) and a[size] == b[size] { size += 1 }
+  size
+}
+
+fn value_text(value: Value?, focus: Size) -> Text {
+  present = value else return "(absent)"
+  shown = excerpt(present.text, focus)
+  if present.value_type is :text { "\"{shown}\"" } else { shown }
+}
+
+fn quoted(text: Text) -> Text { "\"{escaped(text)}\"" }
+
+const max_shown_bytes = 100
+
+// Cuts a long text down to the part around the byte at `focus`.
+fn excerpt(text: Str, focus: Size) -> Text {
+  if text.size <= max_shown_bytes { return escaped(text) }
+  rest = text.last_bytes(text.size - max(focus - max_shown_bytes / 2, 0))
+  part = rest.first_bytes(max_shown_bytes)
+  lead = if rest.size < text.size { "..." } else { "" }
+  "{lead}{escaped(part)}{if part.size < rest.size { "..." } else { "" }}"
+}
+
+// `system.decode_file_name` keeps a byte that isn't UTF-8 as this code point plus the byte.
+const raw_byte_base = 0x10fe00
+
+// Spells out what can't be seen, since that's often the very difference.
+fn escaped(text: Str) -> Text {
+  var out = ""
+  for c in text.chars {
+    if c is '\n' | '\r' | '\t' {
+      out.add(if c == '\n' { "\\n" } else if c == '\r' { "\\r" } else { "\\t" })
+    } else if 0x80 <= Int(c) - raw_byte_base <= 0xff {
+      out.add("\\x{(Int(c) - raw_byte_base).hex(2)}")
+    } else if c.is_unsafe_to_print() or not unicode.is_printable(c) {
+      out.add("\\u\{{Int(c).hex(1)}}")
+    } else {
+      out.push_char(c)
+    }
+  }
+
+  out
+}

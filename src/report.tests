@@ -1,0 +1,69 @@
+import ./samples { declared, record }
+
+const normal = Run { ending: :exited(0) }
+
+fn outcome(olds: [Str], news: [Str], rules: [Str] = []) -> Outcome {
+  var compared = Comparison(declared(rules), 100, 1)
+  compared.add(:old_version, List.filled_by(olds.size, at => record(olds[at], at + 1)), true)
+  compared.add(:new_version, List.filled_by(news.size, at => record(news[at], at + 1)), true)
+  Outcome { old_run: normal, new_run: normal, comparison: compared }
+}
+
+test "the commonest kinds come first, and the rest are summed up" {
+  olds = ["id=1;n=a;p=1", "id=2;n=b;p=1", "id=3;n=c;p=1", "id=4;n=d;p=1", "id=5;p=1", "id=6;n=f"]
+  news = ["id=1;n=A;p=3", "id=2;n=B;p=1", "id=3;n=C;p=1", "id=4;p=1", "id=5;p=2"]
+  expect outcome(olds, news, ["p=1"]).text(2) == """
+    DIFFERENT
+
+    old: 6 records, exited with 0
+    new: 5 records, exited with 0
+
+      1  matched (1 within tolerance)
+      4  changed
+      1  only in old
+      0  only in new
+
+    Changed records, by kind
+      2 records: n changed case
+        old line 2, new line 2
+          n: "b" -> "B"
+      1 record: n changed case, p increased
+        old line 1, new line 1
+          n: "a" -> "A"
+          p: "1" -> "3"
+      1 record of other kinds
+
+    Changed records, by field
+      3  n changed case
+      1  p increased
+      and others
+
+    Only in old: 1 record
+      line 6: id=6;n=f
+
+    """
+}
+
+test "the same records aren't equivalent after an abnormal end" {
+  ending: Ending = each(:exited(1), :killed(9), :timed_out, :left_processes, :stopped, :not_started)
+  var result = outcome(["a"], ["a"])
+  expect result.verdict() == :equivalent
+  if each(true, false) { result.old_run.ending = ending } else { result.new_run.ending = ending }
+  expect result.verdict() == :abnormal and not result.text(1).contains("EQUIVALENT")
+}
+
+test "headers have to agree, apart from ignored columns" {
+  var result = outcome([], [], ["stamp=ignore"])
+  result.old_run.header = ["a", "b"]
+  result.new_run.header = ["a", "stamp", "b"]
+  expect result.verdict() == :equivalent
+  result.new_run.header = ["b", "a"]
+  expect result.verdict() == :different and result.text(1).contains(`new: "b", "a"`)
+}
+
+test "an example shows the difference, even if it's invisible or deep in a long value" {
+  expect escaped("é \t\u{a0}\u{1b}" + system.decode_file_name([0xe9])) == `é \t\u{a0}\u{1b}\xe9`
+  padding = "é".repeat(500)
+  text = outcome(["{padding}old{padding}"], ["{padding}new{padding}"]).text(1)
+  expect text.contains("éoldé") and text.contains("énewé") and text.size < 600
+}
