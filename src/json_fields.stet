@@ -41,7 +41,11 @@ fn add_fields(edit fields: List<Field>, node: json.Node, name: Str, indexes: [In
     :missing | :raw => panic("every value was parsed")
   }
 
-  fields.push(Field { name: if name.is_empty() { "(value)" } else { name }, value, indexes })
+  fields.push(Field {
+    name: if name.is_empty() { "(value)" } else { name },
+    value,
+    indexes: copy indexes,
+  })
 }
 
 const special_in_names = ascii_set(".[(\"")

@@ -1,0 +1,126 @@
+// One of the two running commands, with a queue on each side of it. Because of the queues, it never
+// has to wait for the other version, or for the comparison to need its output.
+import children { Children }
+import exec
+import streams
+import ./comparison { Comparison }
+import ./decoder { Decoder, Layout }
+import ./report { Run }
+import ./spool { Spool }
+import ./tally { Side }
+import ./verdict { Ending }
+
+const kept_error_bytes = 1000
+
+pub type Version {
+  side: Side,
+  input: Spool,
+  unsent: List<u8>? = none,  // the chunk that its pipe had no room for
+  takes_input: Bool = true,
+  output: Spool,
+  decoder: Decoder,
+  errors: streams.Tail,
+  ending: Ending? = none,
+}
+
+pub fn Version.start(
+  edit running: Children<Side>,
+  side: Side,
+  command_line: Str,
+  layout: Layout,
+  timeout: Duration,
+) -> Version {
+  options = exec.Start {
+    input: :pipe,
+    output: :pipe,
+    error: :pipe,
+    // All that it starts is tracked, and is killed if it's still running a second after the end.
+    group: :tree(1s),
+  }
+
+  // Without pipefail, a crash early in a pipeline would look like a normal end.
+  command = exec.any_program("bash", ["-o", "pipefail", "-c", "--", command_line])
+  if not running.add(side, exec.start(command, options), timeout) { panic("each side starts once") }
+  Version {
+    side,
+    input: Spool(),
+    output: Spool(),
+    decoder: Decoder(layout),
+    errors: streams.Tail.new(kept_error_bytes),
+  }
+}
+
+pub fn Version.is_out_of_input(self) -> Bool {
+  @takes_input and @unsent is none and @input.is_empty()
+}
+
+pub fn Version.add_input(edit self, chunk: [u8]) {
+  if @takes_input { @input.push(chunk) }
+}
+
+// Sends as much as the command has room for, and ends its input once it has had all of it.
+pub fn Version.send_input(edit self, edit running: Children<Side>, has_input_ended: Bool) {
+  while @takes_input {
+    chunk = @unsent.take() else @input.pop() else break
+    match running.send(@side, chunk) {
+      :queued => {}
+      :closed => @stop_input()
+      :full => {
+        @unsent = chunk
+        return
+      }
+    }
+  }
+
+  if @takes_input and has_input_ended {
+    running.close(@side)
+    @stop_input()
+  }
+}
+
+fn Version.stop_input(edit self) {
+  @takes_input = false
+  @unsent = none
+  @input = Spool()
+}
+
+pub fn Version.add_output(edit self, take chunk: List<u8>) { @output.push(chunk) }
+
+pub fn Version.add_errors(edit self, chunk: [u8]) { @errors.add(chunk) }
+
+pub fn Version.end(edit self, result: exec.RunResult) {
+  @ending = ending_of(result)
+  @stop_input()
+}
+
+fn ending_of(run: exec.RunResult) -> Ending {
+  // Only a clean exit, with all of the output read, is a normal end.
+  claim (result is :exited(0)) == (run.status is :exited(0) and run.complete)
+
+  match run.status {
+    :exited(code) => if code == 0 and not run.complete { :left_processes } else { :exited(code) }
+    :killed(signal) => :killed(signal)
+    :timed_out => :timed_out
+    :needs_terminal | :too_large | :canceled => :stopped
+    :not_runnable | :failed(_) => :not_started
+  }
+}
+
+// Passes on one chunk of output, or its end. Returns false if there's none, or it isn't needed yet.
+pub fn Version.pass_output(edit self, edit compared: Comparison) -> Bool {
+  if not compared.needs(@side) { return false }
+  if @output.pop() is some(chunk) {
+    compared.add(@side, @decoder.add(chunk), is_last: false)
+  } else if @ending is not none {
+    compared.add(@side, @decoder.end(), is_last: true)
+  } else {
+    return false
+  }
+
+  true
+}
+
+pub fn Version.run(self) -> Run {
+  ending = @ending else panic("the comparison only finishes once both versions have ended")
+  Run { ending, header: @decoder.header, errors: @errors.bytes() }
+}
