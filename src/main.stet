@@ -21,6 +21,7 @@ data Options {
   format: Format = :lines,  // how both versions write their records
   no_header: Bool,          // CSV or TSV output has no header, so fields go by number
   // RULE is 0.01, 0.5%, case, space, ignore or exact; FIELD may be *
+  key: List<Text>,          // only pair records that agree on this field
   tolerance: List<(Text, Text)>,
   lookahead: Lookahead = 20_000,  // the longest run of added or missing records to see across
   timeout: Timeout?,              // stop a version that's still running after this long
@@ -33,6 +34,7 @@ Options is cli.Cli {
   old_command as "--old COMMAND"
   new_command as "--new COMMAND"
   format as "-f --format"
+  key as "-k --key FIELD"
   tolerance as "-t --tolerance FIELD=RULE"
 }
 
@@ -45,6 +47,12 @@ fn compare(options: Options) -> u8 {
   for (field, rule) in options.tolerance {
     declared.declare(field, rule) catch _ {
       return trouble("--tolerance {field}={rule}: use 0.01, 0.5%, case, space, ignore or exact")
+    }
+  }
+
+  for field in options.key {
+    declared.declare_key(field) catch _ {
+      return trouble("--key {field}: a key can't be ignored or have a numeric tolerance")
     }
   }
 

@@ -49,6 +49,16 @@ test "tolerances decide between exit codes 0 and 1" {
   })
 }
 
+test "a key keeps two similar records from being paired" {
+  with_versions(prints("a,b,c\n1,X,0\n1,y,0\n"), prints("a,b,c\n1,x,0\n2,y,0\n"), () => {
+    expect run_command("{both} -f csv").stdout.contains("0  matched\n  2  changed\n")
+    expect run_command("{both} -f csv -k a -k b").stdout.contains("0  changed\n  2  only in old")
+    expect run_command("{both} -f csv -k b -t b=case").stdout.contains("1  matched (1 within")
+    expect run_command("{both} -f csv -k a -t *=ignore").stdout.contains("0  changed\n  1  only in")
+    expect run_command("{both} -f csv -k a -t a={each("1", "ignore")}").exit_code == 2
+  })
+}
+
 test "the same output isn't equivalent if a version fails or hangs" {
   (broken, remark) = each(
     (Script { steps: [:stdout("a\n"), :stderr("oops\n")], code: 1 }, "exited with 1\n  | oops\n"),

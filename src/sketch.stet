@@ -10,7 +10,8 @@ import ./tolerances { Tolerance, Tolerances }
 type Measure { value: F64, margin: F64 }
 
 pub type Sketch {
-  exact: u64 = 0,  // a hash of all that a matching record has to share
+  exact: u64 = 0,    // a hash of all that a matching record has to share
+  key: u64? = none,  // a hash of its key fields, if it has any
   measures: List<Measure> = [],
   field_count: Int = 0,
   pub readonly rough: u64 = 0,          // a hash that a matching record most likely shares
@@ -35,6 +36,10 @@ pub fn Sketch.new(record: Record, tolerances: Tolerances) -> Sketch {
     sketch.field_count += 1
     sketch.exact = combine(sketch.exact, name +% u64(Int(field.value.value_type)))
     for index in field.indexes { sketch.exact = combine(sketch.exact, u64(index)) }
+    if tolerance.is_key {
+      sketch.key = combine(sketch.key else 0, xxh.xxh64(text, name))
+    }
+
     if measure(text, tolerance) is some(number) {
       sketch.add_measure(name, number)
     } else {
@@ -43,6 +48,7 @@ pub fn Sketch.new(record: Record, tolerances: Tolerances) -> Sketch {
   }
 
   sketch.rough = combine(sketch.rough, sketch.exact)
+  if sketch.key is some(key) { sketch.tokens.push(key) }
   sketch.tokens.sort()
   sketch.tokens.dedup()
   sketch
@@ -93,6 +99,7 @@ pub fn Sketch.seems_to_match(self, now: Sketch) -> Bool {
 // How much it's worth to pair this old record with a new one, or 0 if they're unrelated.
 pub fn Sketch.gain(self, now: Sketch) -> Int {
   if @seems_to_match(now) { return match_gain }
+  if @key != now.key { return 0 }
   common = count_common(@tokens, now.tokens)
 
   // A lone value has nothing beside it to be recognized by, so it may become anything.

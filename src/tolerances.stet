@@ -8,6 +8,7 @@ pub data Limit { exact: Number, rough: F64 }
 
 // All that was declared for one field. The default excuses nothing.
 pub data Tolerance {
+  is_key: Bool = false,  // Records are only paired if they agree on such fields.
   is_ignored: Bool = false,
   ignores_case: Bool = false,
   ignores_spacing: Bool = false,
@@ -21,11 +22,19 @@ pub type Tolerances {
 }
 
 pub data UnknownRule { rule: Text }
+pub data InexactKey {}
 
 // The field "*" stands for all those that have no rule of their own.
 pub fn Tolerances.declare(edit self, field: Str, rule: Str) {
   if field == "*" { return @for_other_fields.add(rule) }
   @by_field.get_or_insert(field, Tolerance {}).add(rule)
+}
+
+// Call this after `declare`. A key has an entry of its own, so the rules for "*" don't cover it.
+pub fn Tolerances.declare_key(edit self, field: Str) {
+  edit tolerance = @by_field.get_or_insert(field, Tolerance {})
+  if tolerance.is_ignored or tolerance.is_numeric() { fail InexactKey {} }
+  tolerance.is_key = true
 }
 
 pub fn Tolerances.none_declared() -> Tolerances { Tolerances {} }
