@@ -14,6 +14,8 @@ pub type Comparison {
   pub readonly tally: Tally,
   // The old and new lines at which the alignment first had to be guessed.
   pub readonly first_guess: (Int, Int)? = none,
+  // The fields that have a tolerance or are keys, and that no record has had so far.
+  pub readonly unseen_fields: List<Text>,
 }
 
 pub fn Comparison.new(
@@ -21,11 +23,19 @@ pub fn Comparison.new(
   lookahead: Lookahead,
   max_examples: Size,
 ) -> Comparison {
-  Comparison { tolerances, lookahead, olds: Backlog(), news: Backlog(), tally: Tally(max_examples) }
+  Comparison {
+    unseen_fields: tolerances.named_fields(),
+    tolerances,
+    lookahead,
+    olds: Backlog(),
+    news: Backlog(),
+    tally: Tally(max_examples),
+  }
 }
 
 // `is_last` says that this version's output ends with these records.
 pub fn Comparison.add(edit self, side: Side, take records: List<Record>, is_last: Bool) {
+  @unseen_fields.retain(name => not records.any(record => record.has_field(name)))
   edit queue = match side {
     :old_version => @olds
     :new_version => @news

@@ -25,6 +25,8 @@ pub fn Record.new(line: Int, take text: Text, take fields: List<Field>) -> Recor
   Record { line, text, fields }
 }
 
+pub fn Record.has_field(self, name: Str) -> Bool { @fields.any(field => field.name == name) }
+
 // A record that isn't divided into fields.
 pub fn Record.whole(line: Int, text: Str, field_name: Str) -> Record {
   Record.new(line, text, [Field { name: field_name, value: Value { text } }])

@@ -33,6 +33,7 @@ pub fn Outcome.text(self, max_listed: Size) -> Text {
     run_text("old", @old_run, @comparison.olds.received)
       + run_text("new", @new_run, @comparison.news.received),
     counts_text(totals),
+    @unseen_text(),
     @guess_text(),
     @header_text(),
     kinds_text(totals, max_listed),
@@ -94,6 +95,12 @@ fn counts_text(totals: Tally) -> Text {
 fn count_table(rows: [(Int, Text)]) -> Text {
   width = rows.map(((count, _)) => count.with_commas().size).max() else 0
   rows.map(((count, label)) => "  {count.with_commas().pad_start(width)}  {label}\n").join("")
+}
+
+fn Outcome.unseen_text(self) -> Text {
+  @comparison.unseen_fields
+    .map(name => "Warning: no record has the field {quoted(name)}.\n")
+    .join("")
 }
 
 fn Outcome.guess_text(self) -> Text {

@@ -52,6 +52,11 @@ test "the same records aren't equivalent after an abnormal end" {
   expect result.verdict() == :abnormal and not result.text(1).contains("EQUIVALENT")
 }
 
+test "a tolerance for a field that never appears gets a warning" {
+  text = outcome(["a=1"], ["a=1;b=1"], ["a=1", "b=ignore", "typo=1", "*=case"]).text(1)
+  expect text.count("Warning") == 1 and text.contains(`no record has the field "typo"`)
+}
+
 test "headers have to agree, apart from ignored columns" {
   var result = outcome([], [], ["stamp=ignore"])
   result.old_run.header = ["a", "b"]

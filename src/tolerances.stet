@@ -39,6 +39,8 @@ pub fn Tolerances.declare_key(edit self, field: Str) {
 
 pub fn Tolerances.none_declared() -> Tolerances { Tolerances {} }
 
+pub fn Tolerances.named_fields(self) -> List<Text> { @by_field.keys() }
+
 pub fn Tolerances.for_field(self, name: Str) -> read Tolerance {
   @by_field.get(name) else @for_other_fields
 }
