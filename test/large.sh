@@ -1,0 +1,24 @@
+#!/bin/sh
+# Runs the built program, $PROGRAM, on half a million rows with differences that were planted.
+set -eu
+
+awk 'BEGIN {
+  print "id,name,country,price" > "old.csv"
+  print "id,name,country,price" > "new.csv"
+  for (id = 1; id <= 500000; id++) {
+    price = id * 7919 % 1000
+    printf "%d,ann lee,nz,%d.00\n", id, price > "old.csv"
+    if (id % 1000 == 0 || (id > 200000 && id <= 215000)) continue
+    name = id % 10 == 1 ? "Ann Lee" : "ann lee"
+    printf "%d,%s,nz,%d.01\n", id, name, price > "new.csv"
+    if (id % 5000 == 500) printf "extra%d,bo,de,1\n", id > "new.csv"
+  }
+}'
+
+code=0
+"$PROGRAM" --old 'cat old.csv' --new 'cat new.csv' -f csv -t price=0.01 /dev/null > out || code=$?
+[ "$code" = 1 ]
+for expected in '436,015  matched' '48,500  changed' '15,485  only in old' ' 97  only in new' \
+  '48,500 records: name changed case'; do
+  grep -qF -- "$expected" out || { echo "expected '$expected' in: $(cat out)"; exit 1; }
+done
