@@ -17,6 +17,11 @@ pub type Comparison {
   // The fields that have a tolerance or are keys, and that no record has had so far.
   pub readonly unseen_fields: List<Text>,
 }
+  // Every record that has arrived has been counted once, or is still waiting.
+  claim @olds.received
+    == @tally.counts.matched + @tally.counts.changed + @tally.counts.old_only + @olds.size()
+  claim @news.received
+    == @tally.counts.matched + @tally.counts.changed + @tally.counts.new_only + @news.size()
 
 pub fn Comparison.new(
   take tolerances: Tolerances,
@@ -35,6 +40,11 @@ pub fn Comparison.new(
 
 // `is_last` says that this version's output ends with these records.
 pub fn Comparison.add(edit self, side: Side, take records: List<Record>, is_last: Bool) {
+  claim @olds.received
+    == old @olds.received + if side is :old_version { (old records).size } else { 0 }
+  claim @news.received
+    == old @news.received + if side is :new_version { (old records).size } else { 0 }
+
   @unseen_fields.retain(name => not records.any(record => record.has_field(name)))
   edit queue = match side {
     :old_version => @olds
@@ -61,6 +71,11 @@ fn is_needed(queue: Backlog, other: Backlog, lookahead: Lookahead) -> Bool {
 }
 
 pub fn Comparison.is_finished(self) -> Bool {
+  claim if result {
+    @olds.received == @tally.counts.matched + @tally.counts.changed + @tally.counts.old_only
+      and @news.received == @tally.counts.matched + @tally.counts.changed + @tally.counts.new_only
+  }
+
   @olds.has_ended and @news.has_ended and @olds.size() == 0 and @news.size() == 0
 }
 

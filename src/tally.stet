@@ -4,15 +4,8 @@ import ./records { Record }
 
 pub type Side = old_version | new_version
 
-pub data Counts { matched: Int = 0, changed: Int = 0, old_only: Int = 0, new_only: Int = 0 }
-
 // A matched or a changed pair has one record from each version.
-pub fn Counts.total(self, side: Side) -> Int {
-  @matched + @changed + match side {
-    :old_version => @old_only
-    :new_version => @new_only
-  }
-}
+pub data Counts { matched: Int = 0, changed: Int = 0, old_only: Int = 0, new_only: Int = 0 }
 
 pub data FieldChange { field: Text, how: How }
 
@@ -36,6 +29,8 @@ pub type Tally {
   pub readonly old_only_examples: List<Record> = [],
   pub readonly new_only_examples: List<Record> = [],
 }
+  // Each changed pair is in one kind.
+  claim @counts.changed == @kinds.values().sum(group => group.count) + @ungrouped
 
 pub fn Tally.new(max_examples: Size, max_kinds: Size = default_max_kinds) -> Tally {
   Tally { max_examples, max_kinds }
@@ -43,6 +38,13 @@ pub fn Tally.new(max_examples: Size, max_kinds: Size = default_max_kinds) -> Tal
 
 // `found` has the differences that no tolerance excuses.
 pub fn Tally.add_pair(edit self, was: Record, now: Record, take found: List<Change>) {
+  claim @counts
+    == if (old found).is_empty() {
+      Counts { ..old @counts, matched: old @counts.matched + 1 }
+    } else {
+      Counts { ..old @counts, changed: old @counts.changed + 1 }
+    }
+
   if found.is_empty() {
     @counts.matched += 1
     if was.fields != now.fields { @tolerated += 1 }
