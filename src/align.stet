@@ -21,6 +21,11 @@ pub data Plan {
 pub fn plan(olds: Window, news: Window, tolerances: Tolerances) -> Plan {
   require olds.records.size > 0, news.records.size > 0
 
+  // If one missing record explains all that's in sight, one record is set aside and none is paired.
+  claim if lacks_first(olds, news) or lacks_first(news, olds) {
+    result.pairs.is_empty() and result.old_count + result.new_count == 1
+  }
+
   if is_one_extra(olds, news, (was, now) => changes.is_match(was, now, tolerances)) {
     return Plan { old_count: 1 }
   }
@@ -30,6 +35,14 @@ pub fn plan(olds: Window, news: Window, tolerances: Tolerances) -> Plan {
   }
 
   search(olds, news, tolerances)
+}
+
+// As far as the windows show, `shorter` is `longer` without its first record.
+spec fn lacks_first(longer: Window, shorter: Window) -> Bool {
+  (not longer.is_last or (shorter.is_last and longer.records.size == shorter.records.size + 1))
+    and every at in 0..min(longer.records.size - 1, shorter.records.size) {
+      longer.records[at + 1].fields == shorter.records[at].fields
+    }
 }
 
 // Whether everything in sight matches without the first record of `longer`. Unlike the search, this

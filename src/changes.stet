@@ -24,8 +24,21 @@ pub data Change { field: Text, indexes: List<Int>, was: Value?, now: Value? }
 
 // Returns the differences that no tolerance excuses.
 pub fn between(was: Record, now: Record, tolerances: Tolerances) -> List<Change> {
+  // No difference is overlooked: each field of either record is ignored, or the other record has
+  // it too, with a value that this field's tolerance accepts.
+  claim if result.is_empty() {
+    (every a in was.fields { is_kept(a, now.fields, tolerances) })
+      and (every b in now.fields { was_there(b, was.fields, tolerances) })
+  }
+
   var found = List<Change>(), i = 0, j = 0
   while i < was.fields.size or j < now.fields.size {
+    invariant 0 <= i <= was.fields.size and 0 <= j <= now.fields.size
+    invariant if found.is_empty() {
+      (every k in 0..i { is_kept(was.fields[k], now.fields, tolerances) })
+        and (every k in 0..j { was_there(now.fields[k], was.fields, tolerances) })
+    }
+
     old_field = was.fields.get(i)
     new_field = now.fields.get(j)
     if old_field is some(a) and not (new_field is some(b) and b.comes_before(a)) {
@@ -47,8 +60,24 @@ pub fn between(was: Record, now: Record, tolerances: Tolerances) -> List<Change>
   found
 }
 
+spec fn agree(was: Field, now: Field, tolerances: Tolerances) -> Bool {
+  was.name == now.name
+    and was.indexes == now.indexes
+    and (was.value == now.value or tolerances.for_field(was.name).accepts(was.value, now.value))
+}
+
+spec fn is_kept(was: Field, news: [Field], tolerances: Tolerances) -> Bool {
+  tolerances.for_field(was.name).is_ignored or any now in news { agree(was, now, tolerances) }
+}
+
+spec fn was_there(now: Field, olds: [Field], tolerances: Tolerances) -> Bool {
+  tolerances.for_field(now.name).is_ignored or any was in olds { agree(was, now, tolerances) }
+}
+
 pub fn is_match(was: Record, now: Record, tolerances: Tolerances) -> Bool {
-  between(was, now, tolerances).is_empty()
+  claim if was.fields == now.fields { result }
+
+  was.fields == now.fields or between(was, now, tolerances).is_empty()
 }
 
 fn change(field: Field, take was: Value?, take now: Value?) -> Change {
