@@ -8,6 +8,7 @@ import system
 import ./backlog { Lookahead }
 import ./comparison { Comparison }
 import ./decoder { Format, Layout }
+import ./report { Outcome }
 import ./runner
 import ./tolerances { Tolerances, UnknownRule }
 
@@ -43,6 +44,8 @@ type Timeout = Duration where it > 0s, "has to be more than 0"
 fn trouble(message: Str) -> u8 { io.report(2, "oldnew: {system.unquoted_line(message)}") }
 
 fn compare(options: Options) -> u8 {
+  claim if result == 0 { Outcome.verdict returned :equivalent }
+
   var declared = Tolerances.none_declared()
   for (field, rule) in options.tolerance {
     declared.declare(field, rule) catch _ {

@@ -6,7 +6,7 @@ import unix
 import ./changes { Change }
 import ./comparison { Comparison }
 import ./records { Record, Value }
-import ./tally { FieldChange, Tally }
+import ./tally { Counts, FieldChange, Tally }
 import ./verdict { Ending, Verdict }
 
 // What's known of a version apart from its records. `errors` is the end of its standard error.
@@ -15,6 +15,12 @@ pub data Run { ending: Ending, header: List<Text>? = none, errors: List<u8> = []
 pub data Outcome { old_run: Run, new_run: Run, comparison: Comparison }
 
 pub fn Outcome.verdict(self) -> Verdict {
+  claim if result is :equivalent {
+    @old_run.ending is :exited(0)
+      and @new_run.ending is :exited(0)
+      and @comparison.tally.counts == Counts { matched: @comparison.tally.counts.matched }
+  }
+
   verdict.judge(@old_run.ending, @new_run.ending, @comparison.tally.counts, @has_same_header())
 }
 
