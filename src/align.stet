@@ -78,11 +78,16 @@ fn best_pairs(olds: [Sketch], news: [Sketch], found: [Pair]) -> List<Pair> {
   anchored = pairs_around(olds, news, found)
   if found.is_empty() or 4 * found.size >= min(olds.size, news.size) { return anchored }
   plain = pairs_around(olds, news, [])
-  if total_gain(olds, news, plain) > total_gain(olds, news, anchored) { plain } else { anchored }
+
+  // Only pairs that are as good as a typical anchor count, since most rows of a table are alike.
+  typical = gains(olds, news, found).sorted()[found.size / 2]
+  good_without = gains(olds, news, plain).count(gain => gain >= typical)
+  good_with = gains(olds, news, anchored).count(gain => gain >= typical)
+  if good_without > good_with { plain } else { anchored }
 }
 
-fn total_gain(olds: [Sketch], news: [Sketch], pairs: [Pair]) -> Int {
-  pairs.sum(pair => olds[pair.old_at].gain(news[pair.new_at]))
+fn gains(olds: [Sketch], news: [Sketch], pairs: [Pair]) -> List<Int> {
+  pairs.map(pair => olds[pair.old_at].gain(news[pair.new_at]))
 }
 
 // Returns the anchors, along with the pairs in the gaps around them.

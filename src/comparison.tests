@@ -141,6 +141,14 @@ test "it finds its place when every record changed, and row numbers shift" {
   expect comparison.first_guess is none
 }
 
+test "a few records between long gaps outweigh many that are only alike" {
+  olds = List.filled_by(2000, n => "id={n};country=NZ;state=active;plan=1;day=1")
+  kept = List.filled_by(2000, n => n).filter(n => n % 200 >= 190).map(n => olds[n])
+  expect counts(olds, kept, lookahead: 200) == Counts { matched: 100, old_only: 1900 }
+  expect counts(olds, kept.map(text => text + "0"), lookahead: 200)
+    == Counts { changed: 100, old_only: 1900 }
+}
+
 test "a record that moved doesn't pull the rest out of line" {
   repeating = List.filled_by(600, n => "a={n % 2};b=same")
   expect counts(["c=moved"] + repeating, repeating + ["c=moved"])
