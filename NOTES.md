@@ -14,3 +14,33 @@
 5. Both versions get all of the same input, and neither has to wait for the other.
 6. The same two outputs give the same counts, however their timing falls.
 7. When the comparison ends, nothing that it started is still running, and no file is left behind.
+
+## Other rules
+- How a record is spelled isn't compared in CSV, TSV or JSON: quoting, escapes, the order of JSON
+  members, and LF against CR LF. With `lines`, a CR is part of the line. No format minds a missing
+  last line feed, and CSV and JSON skip a byte-order mark.
+- A blank line is a record. So is one that doesn't fit the format, whose only field is `(unparsed)`.
+  That includes JSON that repeats a name, has half a surrogate pair or nests over 100 deep.
+- A header isn't a record. But headers that differ, even in order, make the versions different.
+  Ignored columns are left out of that. A cell beyond the header is named by its number.
+- JSON arrays are compared by position. A member whose name is empty or has one of `.[("` is written
+  in brackets, as in `a["b.c"]`, and a line that isn't an object or an array has the field `(value)`.
+- `1.0` and `1` differ, unless the field has a numeric tolerance, which may be `0`. Only `ignore`
+  excuses a change of JSON type, or a field that's absent on one side.
+- Numeric tolerances are exact and include their edge. With an absolute and a relative one, either
+  will do. A number of over 5,000 digits, or with an exponent beyond 5,000, is compared as text.
+- `space` ignores whitespace at the ends, and how much there is between words. `exact` cancels the
+  earlier rules for its field.
+- A key may have `case` or `space`, but no other rule, and `*` doesn't cover it.
+- Without a key, two records can be a changed pair if some field shares a word, or each has only one
+  field. Where a missing record and a changed one explain things equally well, it's taken as missing.
+- If records average over 1 KiB, the lookahead shrinks to about N KiB of them, but not below 32.
+- After a gap longer than the lookahead, records may be paired wrongly. The report warns when it had
+  little to go by.
+- Only the first 10,000 kinds are kept apart, and later ones count among the "other kinds". The list
+  by field has the same limit.
+- The timeout is by the clock, and includes time that a version spends waiting for its input, or for
+  this program to read its output.
+- A version's processes get one second to end after its shell has. Its standard error isn't
+  compared, and the end of it is shown if the version ended abnormally.
+- SIGINT, SIGTERM and SIGHUP kill both versions, and no report is printed.
