@@ -11,7 +11,7 @@ Build it with `stet build -o tmp/oldnew`, and put that on your PATH.
 printf '%s\n' id,name,price 1,ann,2.50 2,bo,3.10 3,Cy,4.00 4,di,9.99 5,Ed,1.00 > people.csv
 oldnew people.csv --format csv --tolerance price=0.01 \
   --old 'cat' \
-  --new 'sed -E "/^2,/d; s/,([a-z])([a-z]*),/,\u\1\2,/; s/4.00/4.01/; s/1.00/1.50/"'
+  --new 'sed -E "/^2,/d; 2,6s/,[a-z]/\U&/; s/4.00/4.01/; s/1.00/1.50/"'
 ```
 ```text
 DIFFERENT
@@ -19,36 +19,20 @@ DIFFERENT
 old: 5 records, exited with 0
 new: 4 records, exited with 0
 
-  0  matched
-  4  changed
+  1  matched (1 within tolerance)
+  3  changed
   1  only in old
   0  only in new
 
-The headers differ
-  old: "id", "name", "price"
-  new: "id", "Name", "price"
-
 Changed records, by kind
-  3 records: Name added, name removed
+  2 records: name changed case
     old line 2, new line 2
-      Name: (absent) -> "Ann"
-      name: "ann" -> (absent)
-    old line 4, new line 3
-      Name: (absent) -> "Cy"
-      name: "Cy" -> (absent)
+      name: "ann" -> "Ann"
     old line 5, new line 4
-      Name: (absent) -> "Di"
-      name: "di" -> (absent)
-  1 record: Name added, name removed, price increased
+      name: "di" -> "Di"
+  1 record: price increased
     old line 6, new line 5
-      Name: (absent) -> "Ed"
-      name: "Ed" -> (absent)
       price: "1.00" -> "1.50"
-
-Changed records, by field
-  4  Name added
-  4  name removed
-  1  price increased
 
 Only in old: 1 record
   line 3: 2,bo,3.10
