@@ -34,6 +34,8 @@
 - A key may have `case` or `space`, but no other rule, and `*` doesn't cover it.
 - Without a key, two records can be a changed pair if some field shares a word, or each has only one
   field. Where a missing record and a changed one explain things equally well, it's taken as missing.
+- Where two values alternate, one missing record can be explained from either side. It's decided
+  where the pattern ends, however far off that is. If neither side fits there, old has the extra one.
 - If records average over 1 KiB, the lookahead shrinks to about N KiB of them, but not below 32.
 - After a gap longer than the lookahead, records may be paired wrongly. The report warns when it had
   little to go by.

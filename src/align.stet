@@ -4,6 +4,7 @@ import ./changes
 import ./nearby { Pair }
 import ./records { Record }
 import ./sketch { Sketch }
+import ./tally { Side }
 import ./tolerances { Tolerances }
 
 // The records of one output that are in sight. `is_last` means that no more follow them.
@@ -11,30 +12,28 @@ pub data Window { records: [Record], is_last: Bool }
 
 // Settles the first `old_count` and `new_count` records. Those in no pair are on one side only.
 // `is_guess` means that there was little to go by, so their partners may be out of sight.
-pub data Plan {
-  pairs: List<Pair> = [],
-  old_count: Size = 0,
-  new_count: Size = 0,
-  is_guess: Bool = false,
-}
+pub data Plan { pairs: List<Pair>, old_count: Size, new_count: Size, is_guess: Bool = false }
 
-pub fn plan(olds: Window, news: Window, tolerances: Tolerances) -> Plan {
+pub type Finding =
+  | extra_in(Side)   // All that's in sight matches without this version's first record.
+  | extra_in_either  // That's so of both versions, as when two values alternate.
+  | planned(Plan)
+
+pub fn examine(olds: Window, news: Window, tolerances: Tolerances) -> Finding {
   require olds.records.size > 0, news.records.size > 0
 
-  // If one missing record explains all that's in sight, one record is set aside and none is paired.
-  claim if lacks_first(olds, news) or lacks_first(news, olds) {
-    result.pairs.is_empty() and result.old_count + result.new_count == 1
-  }
+  // If one missing record explains all that's in sight, that explanation is never ruled out.
+  claim if lacks_first(olds, news) { result is :extra_in(:old_version) | :extra_in_either }
+  claim if lacks_first(news, olds) { result is :extra_in(:new_version) | :extra_in_either }
 
-  if is_one_extra(olds, news, (was, now) => changes.is_match(was, now, tolerances)) {
-    return Plan { old_count: 1 }
+  in_old = is_one_extra(olds, news, (was, now) => changes.is_match(was, now, tolerances))
+  in_new = is_one_extra(news, olds, (now, was) => changes.is_match(was, now, tolerances))
+  match (in_old, in_new) {
+    (true, true) => :extra_in_either
+    (true, false) => :extra_in(:old_version)
+    (false, true) => :extra_in(:new_version)
+    (false, false) => :planned(search(olds, news, tolerances))
   }
-
-  if is_one_extra(news, olds, (now, was) => changes.is_match(was, now, tolerances)) {
-    return Plan { new_count: 1 }
-  }
-
-  search(olds, news, tolerances)
 }
 
 // As far as the windows show, `shorter` is `longer` without its first record.

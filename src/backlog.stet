@@ -48,6 +48,15 @@ pub fn Backlog.first(self) -> read Record {
   @records[@next]
 }
 
+pub fn Backlog.second(self) -> read Record {
+  require @size() > 1
+
+  @records[@next + 1]
+}
+
+// Whether it's known yet if any record follows the first.
+pub fn Backlog.sees_past_first(self) -> Bool { @size() > 1 or @has_ended }
+
 pub fn Backlog.drop_first(edit self) {
   require @size() > 0
 

@@ -6,12 +6,21 @@ import ./records { Record }
 import ./tally { Side, Tally }
 import ./tolerances { Tolerances }
 
+// One version has an extra record, but all that follows has matched whichever one it is. The tie is
+// followed a pair at a time, since it can outlast any window. Both backlogs move on together, so
+// the first record of the version with the extra one already belongs to the latest pair.
+data Tie { if_old: Reading, if_new: Reading, pairs: Int = 0 }
+
+// What to count if this record turns out to be the extra one.
+data Reading { extra: Record, tolerated: Int = 0 }
+
 pub type Comparison {
   pub readonly tolerances: Tolerances,
   lookahead: Lookahead,
   pub readonly olds: Backlog,
   pub readonly news: Backlog,
   pub readonly tally: Tally,
+  tie: Tie? = none,
   // The old and new lines at which the alignment first had to be guessed.
   pub readonly first_guess: (Int, Int)? = none,
   // The fields that have a tolerance or are keys, and that no record has had so far.
@@ -19,9 +28,18 @@ pub type Comparison {
 }
   // Every record that has arrived has been counted once, or is still waiting.
   claim @olds.received
-    == @tally.counts.matched + @tally.counts.changed + @tally.counts.old_only + @olds.size()
+    == @tally.counts.matched
+      + @tally.counts.changed
+      + @tally.counts.old_only
+      + @olds.size()
+      + (@tie?.pairs else 0)
   claim @news.received
-    == @tally.counts.matched + @tally.counts.changed + @tally.counts.new_only + @news.size()
+    == @tally.counts.matched
+      + @tally.counts.changed
+      + @tally.counts.new_only
+      + @news.size()
+      + (@tie?.pairs else 0)
+  claim if @tie is not none { @olds.size() > 0 and @news.size() > 0 }
 
 pub fn Comparison.new(
   take tolerances: Tolerances,
@@ -79,9 +97,12 @@ pub fn Comparison.is_finished(self) -> Bool {
   @olds.has_ended and @news.has_ended and @olds.size() == 0 and @news.size() == 0
 }
 
-// Counts one or more records, or returns false if more have to arrive first.
+// Takes one step, or returns false if more records have to arrive first.
 fn Comparison.count_next(edit self) -> Bool {
-  if @olds.size() > 0 and @news.size() > 0 {
+  if @tie is not none {
+    if not (@olds.sees_past_first() and @news.sees_past_first()) { return false }
+    @follow_tie()
+  } else if @olds.size() > 0 and @news.size() > 0 {
     if changes.is_match(@olds.first(), @news.first(), @tolerances) {
       @count_pair([])
       return true
@@ -89,7 +110,15 @@ fn Comparison.count_next(edit self) -> Bool {
 
     olds = @olds.window(@lookahead) else return false
     news = @news.window(@lookahead) else return false
-    @follow(align.plan(olds, news, @tolerances))
+    match align.examine(olds, news, @tolerances) {
+      :extra_in(:old_version) => @count_one_sided(1, 0)
+      :extra_in(:new_version) => @count_one_sided(0, 1)
+      :extra_in_either => @tie = Tie {
+        if_old: Reading { extra: @olds.first() },
+        if_new: Reading { extra: @news.first() },
+      }
+      :planned(plan) => @follow(plan)
+    }
   } else if @olds.size() > 0 and @news.has_ended {
     @count_one_sided(@olds.size(), 0)
   } else if @news.size() > 0 and @olds.has_ended {
@@ -101,7 +130,31 @@ fn Comparison.count_next(edit self) -> Bool {
   true
 }
 
+fn Comparison.follow_tie(edit self) {
+  fits_old = @olds.size() > 1 and changes.is_match(@olds.second(), @news.first(), @tolerances)
+  fits_new = @news.size() > 1 and changes.is_match(@olds.first(), @news.second(), @tolerances)
+  if not fits_new { return @break_tie(:old_version) }
+  if not fits_old { return @break_tie(:new_version) }
+
+  edit tie = @tie else panic("there's a tie")
+  tie.pairs += 1
+  tie.if_old.tolerated += Int(@olds.second().fields != @news.first().fields)
+  tie.if_new.tolerated += Int(@olds.first().fields != @news.second().fields)
+  @olds.drop_first()
+  @news.drop_first()
+}
+
+fn Comparison.break_tie(edit self, longer: Side) {
+  tie = @tie.take() else panic("there's a tie")
+  reading = if longer is :old_version { tie.if_old } else { tie.if_new }
+  @tally.add_one_sided(longer, reading.extra)
+  @tally.add_matches(tie.pairs, reading.tolerated)
+  if longer is :old_version { @olds.drop_first() } else { @news.drop_first() }
+}
+
 fn Comparison.follow(edit self, plan: Plan) {
+  proved require @tie is none
+
   if plan.is_guess and @first_guess is none {
     @first_guess = (@olds.first().line, @news.first().line)
   }
@@ -117,12 +170,16 @@ fn Comparison.follow(edit self, plan: Plan) {
 }
 
 fn Comparison.count_pair(edit self, take found: List<changes.Change>) {
+  proved require @tie is none
+
   @tally.add_pair(@olds.first(), @news.first(), found)
   @olds.drop_first()
   @news.drop_first()
 }
 
 fn Comparison.count_one_sided(edit self, old_count: Size, new_count: Size) {
+  proved require @tie is none
+
   for _ in 0..old_count {
     @tally.add_one_sided(:old_version, @olds.first())
     @olds.drop_first()

@@ -55,8 +55,57 @@ test "one missing record is the only difference, whatever the data" (
 
 test "one missing record is the only difference, wherever it falls in a window" {
   all = List.filled_by(20, n => "{n / 3}")
-  rest = without(all, each(0..20))
-  expect counts(all, rest, lookahead: each(1, 2, 5)) == Counts { matched: 19, old_only: 1 }
+  expect_one_missing(all, each(0..20), each(1, 2, 5))
+}
+
+fn expect_one_missing(all: [Text], gap: Int, lookahead: Lookahead) {
+  rest = without(all, gap)
+  expect counts(all, rest, lookahead: lookahead) == Counts { matched: rest.size, old_only: 1 }
+  expect counts(rest, all, lookahead: lookahead) == Counts { matched: rest.size, new_only: 1 }
+}
+
+test "one missing record is the only difference, in every short output of two values" {
+  lookahead = each(1, 2, 3)
+  for size in 1..=8 {
+    for bits in 0..1 << size {
+      all = List.filled_by(size, at => "{(bits >> at) & 1}")
+      for gap in 0..size { expect_one_missing(all, gap, lookahead) }
+    }
+  }
+}
+
+test "where two values alternate, the end of the pattern shows which version has the extra record" {
+  added = compare(["a", "a", "b", "a"], ["a", "b", "a", "b", "a"], lookahead: 1).tally
+  expect added.counts == Counts { matched: 4, new_only: 1 }
+  expect added.new_only_examples == [record("b", 2)]
+  removed = compare(["a", "b", "a", "b", "a"], ["a", "a", "b", "a"], lookahead: 1).tally
+  expect removed.counts == Counts { matched: 4, old_only: 1 }
+  expect removed.old_only_examples == [record("b", 2)]
+}
+
+test "the pairs that needed a tolerance are counted for the reading that proves right" {
+  shorter: List<Text> = ["b", "A", "b", "A", "b", "A"]
+  longer: List<Text> = ["a", "b", "a", "b", "A", "b", "A"]
+  expect compare(shorter, longer, ["line=case"], 1).tally.tolerated == 1
+  expect compare(longer, shorter, ["line=case"], 1).tally.tolerated == 1
+}
+
+test "alternating records that are out of step are never all matched" {
+  expect counts(["a", "b", "a", "b"], ["b", "a", "b", "a"], lookahead: each(1, 2))
+    == Counts { matched: 3, old_only: 1, new_only: 1 }
+}
+
+test "alternating records aren't held until their pattern ends" {
+  var comparison = Comparison(declared([]), 2, 3)
+  for _ in 0..50 {
+    comparison.add(:old_version, numbered(["off", "on"]), false)
+    comparison.add(:new_version, numbered(["on", "off"]), false)
+    expect comparison.olds.size() <= 4 and comparison.news.size() <= 4
+  }
+
+  comparison.add(:old_version, [], true)
+  comparison.add(:new_version, numbered(["on"]), true)
+  expect comparison.tally.counts == Counts { matched: 100, new_only: 1 }
 }
 
 test "every record is counted once, and timing makes no difference" (

@@ -45,11 +45,7 @@ pub fn Tally.add_pair(edit self, was: Record, now: Record, take found: List<Chan
       Counts { ..old @counts, changed: old @counts.changed + 1 }
     }
 
-  if found.is_empty() {
-    @counts.matched += 1
-    if was.fields != now.fields { @tolerated += 1 }
-    return
-  }
+  if found.is_empty() { return @add_matches(1, Int(was.fields != now.fields)) }
 
   @counts.changed += 1
   kind = kind_of(found)
@@ -67,6 +63,12 @@ pub fn Tally.add_pair(edit self, was: Record, now: Record, take found: List<Chan
   if group.examples.size < @max_examples {
     group.examples.push(Example { old_line: was.line, new_line: now.line, changes: found })
   }
+}
+
+// `tolerated` is how many of them needed a tolerance.
+pub fn Tally.add_matches(edit self, count: Int, tolerated: Int) {
+  @counts.matched += count
+  @tolerated += tolerated
 }
 
 pub fn Tally.add_one_sided(edit self, side: Side, record: Record) {

@@ -22,3 +22,19 @@ for expected in '436,015  matched' '48,500  changed' '15,485  only in old' ' 97 
   '48,500 records: name changed case'; do
   grep -qF -- "$expected" out || { echo "expected '$expected' in: $(cat out)"; exit 1; }
 done
+
+# Two values alternate for longer than any window, and one version lacks the first line.
+{ yes 'on
+off' | head -n 500000; echo end; } > lines
+
+expect_one_extra() {
+  code=0
+  "$PROGRAM" --old "$2" --new "$3" lines > out || code=$?
+  [ "$code" = 1 ]
+  for expected in '500,000  matched' "Only in $1: 1 record" 'line 1: on'; do
+    grep -qF -- "$expected" out || { echo "expected '$expected' in: $(cat out)"; exit 1; }
+  done
+}
+
+expect_one_extra old cat 'sed 1d'
+expect_one_extra new 'sed 1d' cat
