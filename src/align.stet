@@ -38,7 +38,9 @@ pub fn examine(olds: Window, news: Window, tolerances: Tolerances) -> Finding {
 
 // As far as the windows show, `shorter` is `longer` without its first record.
 spec fn lacks_first(longer: Window, shorter: Window) -> Bool {
-  (not longer.is_last or (shorter.is_last and longer.records.size == shorter.records.size + 1))
+  (not longer.is_last or shorter.records.size + 1 + Int(not shorter.is_last) <= longer.records.size)
+    and (not (longer.is_last and shorter.is_last)
+      or longer.records.size == shorter.records.size + 1)
     and every at in 0..min(longer.records.size - 1, shorter.records.size) {
       longer.records[at + 1].fields == shorter.records[at].fields
     }
@@ -47,7 +49,9 @@ spec fn lacks_first(longer: Window, shorter: Window) -> Bool {
 // Whether everything in sight matches without the first record of `longer`. Unlike the search, this
 // looks at the whole window, so a long repeating pattern can't mislead it.
 fn is_one_extra(longer: Window, shorter: Window, is_match: fn(Record, Record) -> Bool) -> Bool {
-  if longer.is_last and not (shorter.is_last and longer.records.size == shorter.records.size + 1) {
+  // A window of large records holds fewer, so the longer output's end may come into sight first.
+  surplus = longer.records.size - shorter.records.size
+  if longer.is_last and not (if shorter.is_last { surplus == 1 } else { surplus > 1 }) {
     return false
   }
 

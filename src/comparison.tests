@@ -74,6 +74,13 @@ test "one missing record is the only difference, in every short output of two va
   }
 }
 
+test "one missing record is the only difference, though one version's records are much larger" {
+  all = List.filled_by(each(101, 140, 301), n => "{n % 2}")
+  rest = without(all, 0).map(text => text + " ".repeat(4000))
+  expect counts(all, rest, ["line=space"], 100) == Counts { matched: rest.size, old_only: 1 }
+  expect counts(rest, all, ["line=space"], 100) == Counts { matched: rest.size, new_only: 1 }
+}
+
 test "where two values alternate, the end of the pattern shows which version has the extra record" {
   added = compare(["a", "a", "b", "a"], ["a", "b", "a", "b", "a"], lookahead: 1).tally
   expect added.counts == Counts { matched: 4, new_only: 1 }
