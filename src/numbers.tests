@@ -13,6 +13,27 @@ test "only plain decimals are numbers" {
   expect Number.read(each("", "-", "NaN", "inf", "1,000", " 1", "0x10", "1e999999999")) is none
 }
 
+test "every way to write a number gives its value" {
+  for (text, thousandths) in [
+    ("12.5", 12_500),
+    ("+0012.500", 12_500),
+    ("-.5", -500),
+    ("5.", 5000),
+    ("1.25E+2", 125_000),
+    ("-1.5e-2", -15),
+    ("-0", 0),
+  ] {
+    expect number(text).compare(number("{thousandths}e-3")) == 0
+    expect number(text).is_negative() == (thousandths < 0)
+  }
+}
+
+test "a number may have 5,000 digits and an exponent of 5,000, and no more" {
+  expect number("1e5000").compare(number("9".repeat(5000))) == 1
+  expect number("1e-5000").compare(number("0")) == 1
+  expect Number.read(each("1e5001", "1e-5001")) is none and Number.read("9".repeat(5001)) is none
+}
+
 type Places = Int where 0 <= it <= 3
 
 test "it agrees with arithmetic in thousandths" (
