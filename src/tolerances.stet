@@ -70,13 +70,43 @@ pub fn Tolerance.rough_margin(self, was: F64) -> F64 {
 
 pub fn Tolerance.is_numeric(self) -> Bool { @absolute is not none or @percent is not none }
 
+// What it means for a new value to be within this tolerance of the old one.
+pub spec fn Tolerance.excuses(self, was: Value, now: Value) -> Bool {
+  opaque
+
+  @is_ignored
+    or was == now
+    or (was.value_type == now.value_type
+      and (@normalize(was.text) == @normalize(now.text)
+        or @are_numbers_within(@normalize(was.text), @normalize(now.text))))
+}
+
+spec fn Tolerance.are_numbers_within(self, old_text: Str, new_text: Str) -> Bool {
+  Number.read(old_text) is some(was)
+    and Number.read(new_text) is some(now)
+    and @allows_distance((now.units() - was.units()).abs(), was.units().abs())
+}
+
+spec fn Tolerance.allows_distance(self, distance: Int, old_size: Int) -> Bool {
+  (@absolute is some(limit) and distance <= limit.exact.units())
+    or (@percent is some(percent)
+      and distance * 100 * numbers.units_in_one() <= old_size * percent.exact.units())
+}
+
 pub fn Tolerance.accepts(self, was: Value, now: Value) -> Bool {
+  claim result == @excuses(was, now)
+
   // A value that hasn't changed is never a difference.
   claim if was == now { result }
 
   // With nothing declared, nothing is excused.
   claim if not (@is_ignored or @ignores_case or @ignores_spacing or @is_numeric()) {
     result == (was == now)
+  }
+
+  // A limit on numbers doesn't let a number turn into something else, such as "" or "NaN".
+  claim if result and was != now and not (@is_ignored or @ignores_case or @ignores_spacing) {
+    Number.read(was.text) is not none and Number.read(now.text) is not none
   }
 
   // Only ignoring a field excuses a change of type, as from 1 to "1".
@@ -91,11 +121,20 @@ pub fn Tolerance.accepts(self, was: Value, now: Value) -> Bool {
 
 // Removes whatever this tolerance ignores in a text.
 pub fn Tolerance.normalize(self, text: Str) -> Text {
-  spaced: Text = if @ignores_spacing { unicode.words(text).join(" ") } else { text }
+  claim if not @ignores_spacing and not @ignores_case { result == text }
+  claim if not @ignores_spacing and @ignores_case { result == unicode.fold_full(text) }
+  claim if @ignores_spacing and not @ignores_case { result == single_spaced(text) }
+  claim if @ignores_spacing and @ignores_case { result == unicode.fold_full(single_spaced(text)) }
+
+  spaced: Text = if @ignores_spacing { single_spaced(text) } else { text }
   if @ignores_case { unicode.fold_full(spaced) } else { spaced }
 }
 
+fn single_spaced(text: Str) -> Text { unicode.words(text).join(" ") }
+
 fn Tolerance.are_close(self, old_text: Str, new_text: Str) -> Bool {
+  claim result == @are_numbers_within(old_text, new_text)
+
   was = Number.read(old_text) else return false
   now = Number.read(new_text) else return false
   (@absolute is some(limit) and now.is_within(limit.exact, of: was))

@@ -31,6 +31,41 @@ test "a number's tolerance doesn't excuse what isn't a number" {
   expect not accepts(["1000"], "0", each("", "NaN", "n/a"))
 }
 
+// Each piece is given with what it is once case is left out. A gap is whitespace.
+table Piece  | text: Str  | folded: Str | is_gap: Bool {
+  lower      | "s"        | "s"         | false
+  upper      | "S"        | "s"         | false
+  sharp      | "ß"        | "ss"        | false
+  accented   | "Š"        | "š"         | false
+  hyphen     | "-"        | "-"         | false
+  zero_width | "\u{200b}" | "\u{200b}"  | false
+  space      | " "        | " "         | true
+  tab        | "\t"       | "\t"        | true
+  no_break   | "\u{a0}"   | "\u{a0}"    | true
+}
+
+fn essence(pieces: [Piece], ignores_case: Bool, ignores_spacing: Bool) -> Text {
+  var text = "", is_after_gap = false
+  for piece in pieces {
+    if ignores_spacing and piece.is_gap {
+      is_after_gap = not text.is_empty()
+      continue
+    }
+
+    if is_after_gap { text.add(" ") }
+    text.add(if ignores_case { piece.folded } else { piece.text })
+    is_after_gap = false
+  }
+
+  text
+}
+
+test "case and space leave out what they name, and nothing else" (pieces: List<Piece>) {
+  tolerance = Tolerance { ignores_case: each(true, false), ignores_spacing: each(true, false) }
+  expect tolerance.normalize(pieces.map(piece => piece.text).join(""))
+    == essence(pieces, tolerance.ignores_case, tolerance.ignores_spacing)
+}
+
 test "* covers only the fields that have no rule of their own" {
   var tolerances = Tolerances.none_declared()
   for (field, rule) in [("id", "exact"), ("*", "1"), ("name", "case")] {
