@@ -30,7 +30,7 @@
 - Numeric tolerances are exact and include their edge. With an absolute and a relative one, either
   will do. A number of over 5,000 digits, or with an exponent beyond 5,000, is compared as text.
 - `space` ignores whitespace at the ends, and how much there is between words. `exact` cancels the
-  earlier rules for its field.
+  earlier rules for its field, and a later absolute or relative limit replaces the earlier one.
 - A key may have `case` or `space`, but no other rule, and `*` doesn't cover it.
 - Without a key, two records can be a changed pair if some field shares a word, or each has only one
   field. Where a missing record and a changed one explain things equally well, it's taken as missing.

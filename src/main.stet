@@ -10,7 +10,7 @@ import ./comparison { Comparison }
 import ./decoder { Format, Layout }
 import ./report { Outcome }
 import ./runner
-import ./tolerances { Tolerances, UnknownRule }
+import ./tolerances { InexactKey, Tolerances, UnknownRule }
 
 // Feeds the same input to two versions of a command, and reports how their outputs differ. Exits
 // with 0 if they're equivalent, 1 if they differ, 2 if they couldn't be compared, and 3 if either
@@ -46,16 +46,12 @@ fn trouble(message: Str) -> u8 { io.report(2, "oldnew: {system.unquoted_line(mes
 fn compare(options: Options) -> u8 {
   claim if result == 0 { Outcome.verdict returned :equivalent }
 
-  var declared = Tolerances.none_declared()
-  for (field, rule) in options.tolerance {
-    declared.declare(field, rule) catch _ {
-      return trouble("--tolerance {field}={rule}: use 0.01, 0.5%, case, space, ignore or exact")
-    }
-  }
-
-  for field in options.key {
-    declared.declare_key(field) catch _ {
-      return trouble("--key {field}: a key can't be ignored or have a numeric tolerance")
+  declared = Tolerances.of(options.tolerance, options.key) catch e {
+    return match e {
+      UnknownRule(bad) =>
+        trouble("--tolerance {bad.field}={bad.rule}: use 0.01, 0.5%, case, space, ignore or exact")
+      InexactKey(bad) =>
+        trouble("--key {bad.field}: a key can't be ignored or have a numeric tolerance")
     }
   }
 

@@ -111,6 +111,9 @@ test "mistakes on the command line exit with 2" {
   with_versions(prints(""), prints(""), () => {
     expect run_command("{both} x")
       == CommandResult { exit_code: 2, stderr: "oldnew: \"x\": no such file or folder\n" }
+    expect run_command("{both} -t a=1 -t b=roughly").stderr
+      .starts_with("oldnew: --tolerance b=roughly:")
+    expect run_command("{both} -k a -k b -t b=1").stderr.starts_with("oldnew: --key b:")
     for arguments in [
       "--old was",
       "{both} -t a=-1",

@@ -15,11 +15,11 @@ pub fn record(text: Str, line: Int = 1) -> Record {
 
 // Reads rules such as "price=0.01".
 pub fn declared(rules: [Str]) -> Tolerances {
-  var all = Tolerances.none_declared()
+  var pairs = List<(Text, Text)>()
   for rule in rules {
     (field, some(limit)) = rule.cut('=') else panic("a rule has an =")
-    all.declare(field, limit) catch _ { panic("a test's rules are valid") }
+    pairs.push((field, limit))
   }
 
-  all
+  Tolerances.of(pairs, []) catch _ { panic("a test's rules are valid") }
 }

@@ -21,23 +21,121 @@ pub type Tolerances {
   for_other_fields: Tolerance = Tolerance {},
 }
 
-pub data UnknownRule { rule: Text }
-pub data InexactKey {}
+pub data UnknownRule { field: Text, rule: Text }
+pub data InexactKey { field: Text }
 
-// The field "*" stands for all those that have no rule of their own.
-pub fn Tolerances.declare(edit self, field: Str, rule: Str) {
-  if field == "*" { return @for_other_fields.add(rule) }
-  @by_field.get_or_insert(field, Tolerance {}).add(rule)
+// Each of `rules` is a field and a rule for it. The field "*" stands for all those that aren't keys
+// and have no rule of their own.
+pub fn Tolerances.of(rules: [(Text, Text)], keys: [Text]) -> Tolerances {
+  claim if succeeds { result.are_declared_by(rules, keys) }
+
+  // A rule for one field never loosens another.
+  claim if succeeds {
+    every name: Text {
+      if every rule in rules { rule.0 != name and rule.0 != "*" } {
+        not result.for_field(name).is_lenient()
+      }
+    }
+  }
+
+  var all = Tolerances { for_other_fields: Tolerance.of("*", rules) }
+  for at, (field, _) in rules {
+    invariant every name: Text { all.by_field.has(name) == is_named(name, rules[..at]) }
+    invariant every name, tolerance in all.by_field {
+      tolerance.follows(name, rules) and not tolerance.is_key
+    }
+
+    if field != "*" { all.by_field[field] = Tolerance.of(field, rules) }
+  }
+
+  for at, field in keys {
+    invariant all.are_declared_by(rules, keys[..at])
+    invariant every name: Text {
+      all.by_field.has(name) == (is_named(name, rules) or keys[..at].has(name))
+    }
+
+    edit tolerance = all.by_field.get_or_insert(field, Tolerance {})
+    if tolerance.is_ignored or tolerance.is_numeric() { fail InexactKey { field } }
+    tolerance.is_key = true
+  }
+
+  all
 }
 
-// Call this after `declare`. A key has an entry of its own, so the rules for "*" don't cover it.
-pub fn Tolerances.declare_key(edit self, field: Str) {
-  edit tolerance = @by_field.get_or_insert(field, Tolerance {})
-  if tolerance.is_ignored or tolerance.is_numeric() { fail InexactKey {} }
-  tolerance.is_key = true
+fn Tolerance.of(name: Str, rules: [(Text, Text)]) -> Tolerance {
+  claim if succeeds { result.follows(name, rules) and not result.is_key }
+
+  var tolerance = Tolerance {}
+  for at, (field, rule) in rules {
+    invariant tolerance.follows(name, rules[..at]) and not tolerance.is_key
+
+    prove rules[..at + 1][..at] == rules[..at]
+    if field == name and not tolerance.add(rule) { fail UnknownRule { field, rule } }
+  }
+
+  tolerance
 }
 
-pub fn Tolerances.none_declared() -> Tolerances { Tolerances {} }
+// Each field has the rules that were declared for it, and no others.
+pub spec fn Tolerances.are_declared_by(self, rules: [(Text, Text)], keys: [Text]) -> Bool {
+  opaque
+
+  every name: Text {
+    @for_field(name).is_key == keys.has(name)
+      and if is_named(name, rules) {
+        @for_field(name).follows(name, rules)
+      } else if keys.has(name) {
+        not @for_field(name).is_lenient()
+      } else {
+        @for_field(name).follows("*", rules)
+      }
+  }
+}
+
+spec fn is_named(name: Str, rules: [(Text, Text)]) -> Bool {
+  name != "*" and any rule in rules { rule.0 == name }
+}
+
+spec fn Tolerance.follows(self, name: Str, rules: [(Text, Text)]) -> Bool {
+  opaque
+
+  @is_ignored == (in_force(:ignore, name, rules) is not none)
+    and @ignores_case == (in_force(:case, name, rules) is not none)
+    and @ignores_spacing == (in_force(:space, name, rules) is not none)
+    and is_limit(@absolute, in_force(:absolute, name, rules), rules)
+    and is_limit(@percent, in_force(:percent, name, rules), rules)
+}
+
+spec type RuleKind = exact | ignore | case | space | absolute | percent
+
+spec fn kind_of(rule: Str) -> RuleKind {
+  match rule {
+    "exact" => :exact
+    "ignore" => :ignore
+    "case" => :case
+    "space" => :space
+    else => if rule.last() == '%' { :percent } else { :absolute }
+  }
+}
+
+// Finds the last rule of this kind for this field, unless an "exact" for the field comes after it.
+spec fn in_force(kind: RuleKind, name: Str, rules: [(Text, Text)]) -> Int? {
+  claim if result is some(at) { 0 <= at < rules.size and rules[at].0 == name }
+
+  (field, rule) = try rules.last()
+  if field == name and kind_of(rule) == :exact { return none }
+  if field == name and kind_of(rule) == kind { return rules.size - 1 }
+  in_force(kind, name, rules[..rules.size - 1])
+}
+
+spec fn is_limit(limit: Limit?, place: Int?, rules: [(Text, Text)]) -> Bool {
+  at = place else return limit is none
+  limit is some(given) and Number.read(rules[at].1.trim_suffix("%")) == given.exact
+}
+
+spec fn Tolerance.is_lenient(self) -> Bool {
+  @is_ignored or @ignores_case or @ignores_spacing or @absolute is not none or @percent is not none
+}
 
 pub fn Tolerances.named_fields(self) -> List<Text> { @by_field.keys() }
 
@@ -45,17 +143,20 @@ pub fn Tolerances.for_field(self, name: Str) -> read Tolerance {
   @by_field.get(name) else @for_other_fields
 }
 
-fn Tolerance.add(edit self, rule: Str) {
+// Returns false if it's not a rule.
+fn Tolerance.add(edit self, rule: Str) -> Bool {
   match rule {
     "exact" => self = Tolerance {}
     "ignore" => @is_ignored = true
     "case" => @ignores_case = true
     "space" => @ignores_spacing = true
     else => {
-      limit = read_limit(rule.trim_suffix("%")) else fail UnknownRule { rule }
+      limit = read_limit(rule.trim_suffix("%")) else return false
       if rule.ends_with("%") { @percent = limit } else { @absolute = limit }
     }
   }
+
+  true
 }
 
 fn read_limit(text: Str) -> Limit? {
@@ -100,9 +201,7 @@ pub fn Tolerance.accepts(self, was: Value, now: Value) -> Bool {
   claim if was == now { result }
 
   // With nothing declared, nothing is excused.
-  claim if not (@is_ignored or @ignores_case or @ignores_spacing or @is_numeric()) {
-    result == (was == now)
-  }
+  claim if not @is_lenient() { result == (was == now) }
 
   // A limit on numbers doesn't let a number turn into something else, such as "" or "NaN".
   claim if result and was != now and not (@is_ignored or @ignores_case or @ignores_spacing) {

@@ -1,6 +1,5 @@
 fn accepts(rules: [Str], was: Str, now: Str) -> Bool {
-  var tolerances = Tolerances.none_declared()
-  for rule in rules { tolerances.declare("x", rule) }
+  tolerances = Tolerances.of(rules.map(rule => (copy "x", copy rule)), [])
   tolerances.for_field("x").accepts(Value { text: was }, Value { text: now })
 }
 
@@ -25,6 +24,11 @@ test "rules for one field add up" {
   expect accepts(["space", "0"], " 1.50", "1.5") and not accepts(["0"], " 1.50", "1.5")
   expect accepts(["1", "1%"], "0", "1") and accepts(["1", "1%"], "1000", "1010")
   expect not accepts(["1", "1%"], "1000", "1011")
+}
+
+test "a later limit replaces an earlier one of its kind, and exact cancels all before it" {
+  expect not accepts(["5", "1"], "0", "2") and accepts(["1", "5"], "0", "2")
+  expect not accepts(["ignore", "case", "exact"], "a", "A") and accepts(["exact", "case"], "a", "A")
 }
 
 test "a number's tolerance doesn't excuse what isn't a number" {
@@ -67,11 +71,7 @@ test "case and space leave out what they name, and nothing else" (pieces: List<P
 }
 
 test "* covers only the fields that have no rule of their own" {
-  var tolerances = Tolerances.none_declared()
-  for (field, rule) in [("id", "exact"), ("*", "1"), ("name", "case")] {
-    tolerances.declare(field, rule)
-  }
-
+  tolerances = Tolerances.of([("id", "exact"), ("*", "1"), ("name", "case")], [])
   for field in ["id", "name", "price"] {
     expect tolerances.for_field(field).accepts(Value { text: "1" }, Value { text: "2" })
       == (field == "price")
