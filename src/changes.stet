@@ -1,4 +1,6 @@
 // Compares two records field by field, and says how each field changed.
+part proofs/changes
+
 import unicode
 import ./numbers { Number }
 import ./records { Field, Record, Value }
@@ -22,8 +24,26 @@ pub table How   | label: Str {
 
 pub data Change { field: Text, indexes: List<Int>, was: Value?, now: Value? }
 
+// What it means for two records to match. Ignored fields aside, they have the same fields, one for
+// one, and each new value is within its field's tolerance of the old one.
+pub spec fn matches(was: Record, now: Record, tolerances: Tolerances) -> Bool {
+  opaque
+
+  all_agree(compared(was.fields, tolerances), compared(now.fields, tolerances), tolerances)
+}
+
+spec fn compared(fields: [Field], tolerances: Tolerances) -> [Field] {
+  fields.filter(field => not tolerances.for_field(field.name).is_ignored)
+}
+
+spec fn all_agree(olds: [Field], news: [Field], tolerances: Tolerances) -> Bool {
+  olds.size == news.size and every at in 0..olds.size { agree(olds[at], news[at], tolerances) }
+}
+
 // Returns the differences that no tolerance excuses.
 pub fn between(was: Record, now: Record, tolerances: Tolerances) -> List<Change> {
+  claim result.is_empty() == matches(was, now, tolerances)
+
   // No difference is overlooked: each field of either record is ignored, or the other record has
   // it too, with a value that this field's tolerance accepts.
   claim if result.is_empty() {
@@ -39,6 +59,10 @@ pub fn between(was: Record, now: Record, tolerances: Tolerances) -> List<Change>
         and (every k in 0..j { was_there(now.fields[k], was.fields, tolerances) })
     }
 
+    invariant matches(was, now, tolerances)
+      == (found.is_empty() and rest_agrees(was, i, now, j, tolerances))
+
+    proof one_step(was, i, now, j, tolerances)
     old_field = was.fields.get(i)
     new_field = now.fields.get(j)
     if old_field is some(a) and not (new_field is some(b) and b.comes_before(a)) {
@@ -63,7 +87,7 @@ pub fn between(was: Record, now: Record, tolerances: Tolerances) -> List<Change>
 spec fn agree(was: Field, now: Field, tolerances: Tolerances) -> Bool {
   was.name == now.name
     and was.indexes == now.indexes
-    and (was.value == now.value or tolerances.for_field(was.name).accepts(was.value, now.value))
+    and tolerances.for_field(was.name).excuses(was.value, now.value)
 }
 
 spec fn is_kept(was: Field, news: [Field], tolerances: Tolerances) -> Bool {
@@ -75,6 +99,7 @@ spec fn was_there(now: Field, olds: [Field], tolerances: Tolerances) -> Bool {
 }
 
 pub fn is_match(was: Record, now: Record, tolerances: Tolerances) -> Bool {
+  claim result == matches(was, now, tolerances)
   claim if was.fields == now.fields { result }
 
   was.fields == now.fields or between(was, now, tolerances).is_empty()

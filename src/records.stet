@@ -12,8 +12,9 @@ pub data Field { name: Text, value: Value, indexes: List<Int> = [] }
 pub type Record {
   pub readonly line: Int,            // where it begins in its version's output, counted from 1
   pub readonly text: Text,           // as it was written, without its last line feed
-  pub readonly fields: List<Field>,  // in the order of `Field.comes_before`
+  pub readonly fields: List<Field>,  // sorted, so that two records can be compared in one pass
 }
+  claim every i in 0..@fields.size, j in i..@fields.size { not @fields[j].comes_before(@fields[i]) }
 
 pub fn Field.comes_before(self, other: Field) -> Bool {
   if @name == other.name { @indexes < other.indexes } else { @name < other.name }
