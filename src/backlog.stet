@@ -16,13 +16,23 @@ pub type Backlog {
   next: Size = 0,  // the records before this one have been counted
   pub readonly received: Int = 0,
   pub readonly has_ended: Bool = false,
+  pub readonly history: ProofOnly<List<Record>> = proof_only([]),  // all that have arrived
 } where next <= records.size
+  // The records that are kept are the latest to arrive.
+  claim @received == @history.size and @records.size <= @received
+  claim every at, record in @records { record == @history[@received - @records.size + at] }
 
 pub fn Backlog.new() -> Backlog { Backlog {} }
 
 pub fn Backlog.size(self) -> Size { @records.size - @next }
 
+// How many records have been dropped from the front.
+pub spec fn Backlog.passed(self) -> Int { @received - @size() }
+
 pub fn Backlog.add(edit self, take arrived: List<Record>) {
+  claim @history == old @history + old arrived
+  claim @passed() == old @passed()
+
   // Waiting until half of the list is stale keeps the cost of moving the rest low.
   if @next >= @size() {
     stale = @next
@@ -37,6 +47,7 @@ pub fn Backlog.add(edit self, take arrived: List<Record>) {
   }
 
   @received += arrived.size
+  @history = proof_only(@history + arrived)
   @records.append(arrived)
 }
 

@@ -2,6 +2,7 @@
 import ./align { Plan }
 import ./backlog { Backlog, Lookahead }
 import ./changes
+import ./outputs { Totals, totals_of }
 import ./records { Record }
 import ./tally { Side, Tally }
 import ./tolerances { Tolerances }
@@ -41,6 +42,28 @@ pub type Comparison {
       + (@tie?.pairs else 0)
   claim if @tie is not none { @olds.size() > 0 and @news.size() > 0 }
 
+  // The counts are true of the records that have been passed, or will be however a tie is broken.
+  claim if @tie is some(tie) {
+    @would_account(tie.pairs, 1, 0) and @would_account(tie.pairs, 0, 1)
+  } else {
+    @would_account(0, 0, 0)
+  }
+
+// Whether the counts are true with these added, where a record on one side is a backlog's first.
+spec fn Comparison.would_account(self, matched: Int, old_only: Int, new_only: Int) -> Bool {
+  counts = @tally.counts
+  Totals {
+    matched: counts.matched + matched,
+    changed: counts.changed,
+    old_only: counts.old_only + old_only,
+    new_only: counts.new_only + new_only,
+  }.account_for(
+    @olds.history[..@olds.passed() + old_only],
+    @news.history[..@news.passed() + new_only],
+    @tolerances,
+  )
+}
+
 pub fn Comparison.new(
   take tolerances: Tolerances,
   lookahead: Lookahead,
@@ -58,10 +81,10 @@ pub fn Comparison.new(
 
 // `is_last` says that this version's output ends with these records.
 pub fn Comparison.add(edit self, side: Side, take records: List<Record>, is_last: Bool) {
-  claim @olds.received
-    == old @olds.received + if side is :old_version { (old records).size } else { 0 }
-  claim @news.received
-    == old @news.received + if side is :new_version { (old records).size } else { 0 }
+  claim @olds.history
+    == if side is :old_version { old @olds.history + old records } else { old @olds.history }
+  claim @news.history
+    == if side is :new_version { old @news.history + old records } else { old @news.history }
 
   @unseen_fields.retain(name => not records.any(record => record.has_field(name)))
   edit queue = match side {
@@ -92,6 +115,10 @@ pub fn Comparison.is_finished(self) -> Bool {
   claim if result {
     @olds.received == @tally.counts.matched + @tally.counts.changed + @tally.counts.old_only
       and @news.received == @tally.counts.matched + @tally.counts.changed + @tally.counts.new_only
+  }
+
+  claim if result {
+    totals_of(@tally.counts).account_for(@olds.history, @news.history, @tolerances)
   }
 
   @olds.has_ended and @news.has_ended and @olds.size() == 0 and @news.size() == 0
@@ -170,7 +197,9 @@ fn Comparison.follow(edit self, plan: Plan) {
 }
 
 fn Comparison.count_pair(edit self, take found: List<changes.Change>) {
+  require @olds.size() > 0, @news.size() > 0
   proved require @tie is none
+  proved require found.is_empty() == changes.matches(@olds.first(), @news.first(), @tolerances)
 
   @tally.add_pair(@olds.first(), @news.first(), found)
   @olds.drop_first()
@@ -181,11 +210,15 @@ fn Comparison.count_one_sided(edit self, old_count: Size, new_count: Size) {
   proved require @tie is none
 
   for _ in 0..old_count {
+    invariant @would_account(0, 0, 0)
+
     @tally.add_one_sided(:old_version, @olds.first())
     @olds.drop_first()
   }
 
   for _ in 0..new_count {
+    invariant @would_account(0, 0, 0)
+
     @tally.add_one_sided(:new_version, @news.first())
     @news.drop_first()
   }
