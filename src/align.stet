@@ -22,9 +22,11 @@ pub type Finding =
 pub fn examine(olds: Window, news: Window, tolerances: Tolerances) -> Finding {
   require olds.records.size > 0, news.records.size > 0
 
-  // If one missing record explains all that's in sight, that explanation is never ruled out.
-  claim if lacks_first(olds, news) { result is :extra_in(:old_version) | :extra_in_either }
-  claim if lacks_first(news, olds) { result is :extra_in(:new_version) | :extra_in_either }
+  // A version is named exactly when an extra record of its own explains all that's in sight.
+  claim (result is :extra_in(:old_version) | :extra_in_either)
+    == fits_extra(:old_version, olds, news, tolerances)
+  claim (result is :extra_in(:new_version) | :extra_in_either)
+    == fits_extra(:new_version, olds, news, tolerances)
 
   in_old = is_one_extra(olds, news, (was, now) => changes.is_match(was, now, tolerances))
   in_new = is_one_extra(news, olds, (now, was) => changes.is_match(was, now, tolerances))
@@ -36,13 +38,25 @@ pub fn examine(olds: Window, news: Window, tolerances: Tolerances) -> Finding {
   }
 }
 
-// As far as the windows show, `shorter` is `longer` without its first record.
-spec fn lacks_first(longer: Window, shorter: Window) -> Bool {
-  (not longer.is_last or shorter.records.size + 1 + Int(not shorter.is_last) <= longer.records.size)
-    and (not (longer.is_last and shorter.is_last)
-      or longer.records.size == shorter.records.size + 1)
-    and every at in 0..min(longer.records.size - 1, shorter.records.size) {
-      longer.records[at + 1].fields == shorter.records[at].fields
+// As far as the windows show, the outputs match but for the first record of `longer`.
+pub spec fn fits_extra(longer: Side, olds: Window, news: Window, tolerances: Tolerances) -> Bool {
+  (old_size, new_size) = (olds.records.size, news.records.size)
+  match longer {
+    :old_version => may_be_one_longer(olds, news) and every at in 0..min(old_size - 1, new_size) {
+      changes.matches(olds.records[at + 1], news.records[at], tolerances)
+    }
+    :new_version => may_be_one_longer(news, olds) and every at in 0..min(old_size, new_size - 1) {
+      changes.matches(olds.records[at], news.records[at + 1], tolerances)
+    }
+  }
+}
+
+spec fn may_be_one_longer(longer: Window, shorter: Window) -> Bool {
+  not longer.is_last
+    or if shorter.is_last {
+      shorter.records.size + 1 == longer.records.size
+    } else {
+      shorter.records.size + 2 <= longer.records.size
     }
 }
 

@@ -1,5 +1,6 @@
 // The records of one version that have arrived, and haven't been counted yet.
 import ./align { Window }
+import ./outputs { Output }
 import ./records { Record }
 
 // The longest run of added or missing records that can be seen across.
@@ -25,6 +26,8 @@ pub type Backlog {
 pub fn Backlog.new() -> Backlog { Backlog {} }
 
 pub fn Backlog.size(self) -> Size { @records.size - @next }
+
+pub spec fn Backlog.output(self) -> Output { Output { records: @history, has_ended: @has_ended } }
 
 // How many records have been dropped from the front.
 pub spec fn Backlog.passed(self) -> Int { @received - @size() }
@@ -55,12 +58,14 @@ pub fn Backlog.end(edit self) { @has_ended = true }
 
 pub fn Backlog.first(self) -> read Record {
   require @size() > 0
+  claim result == @history[@passed()]
 
   @records[@next]
 }
 
 pub fn Backlog.second(self) -> read Record {
   require @size() > 1
+  claim result == @history[@passed() + 1]
 
   @records[@next + 1]
 }
@@ -74,9 +79,19 @@ pub fn Backlog.drop_first(edit self) {
   @next += 1
 }
 
+pub spec fn Backlog.shows(self, window: Window) -> Bool {
+  (if window.is_last {
+    @has_ended and window.records.size == @size()
+  } else {
+    2 <= window.records.size < @size()
+  }) and every at, record in window.records { record == @history[@passed() + at] }
+}
+
 // Returns none until enough has arrived that more couldn't change the window. That's why timing has
 // no effect on the result.
 pub fn Backlog.window(self, lookahead: Lookahead) -> Window? {
+  claim if result is some(window) { @shows(window) }
+
   offsets = @offsets[@next..]
   max_bytes = 2 * lookahead * bytes_per_record
   fitting = offsets.partition_point(offset => offset - offsets[0] < max_bytes)

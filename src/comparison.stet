@@ -1,16 +1,18 @@
 // Compares two outputs as their records arrive, in any interleaving.
+part proofs/comparison
+
 import ./align { Plan }
 import ./backlog { Backlog, Lookahead }
 import ./changes
-import ./outputs { Totals, totals_of }
+import ./outputs { Likeness, Totals, totals_of }
 import ./records { Record }
-import ./tally { Side, Tally }
+import ./tally { Counts, Side, Tally }
 import ./tolerances { Tolerances }
 
 // One version has an extra record, but all that follows has matched whichever one it is. The tie is
 // followed a pair at a time, since it can outlast any window. Both backlogs move on together, so
 // the first record of the version with the extra one already belongs to the latest pair.
-data Tie { if_old: Reading, if_new: Reading, pairs: Int = 0 }
+data Tie { if_old: Reading, if_new: Reading, pairs: Size = 0 }
 
 // What to count if this record turns out to be the extra one.
 data Reading { extra: Record, tolerated: Int = 0 }
@@ -49,6 +51,31 @@ pub type Comparison {
     @would_account(0, 0, 0)
   }
 
+  // While the outputs match but for one record at most, nothing else is counted as a difference.
+  claim every likeness: Likeness {
+    if @fits(likeness) { @is_on_course(likeness) }
+  }
+
+pub spec fn Comparison.fits(self, likeness: Likeness) -> Bool {
+  likeness.fits(@olds.output(), @news.output(), @tolerances)
+}
+
+spec fn Comparison.is_on_course(self, likeness: Likeness) -> Bool {
+  counts = @tally.counts
+  if counts.changed != 0 { return false }
+  if counts.old_only == 0 and counts.new_only == 0 and @tie is none { return true }
+
+  // The extra record has been reached, and it's either in a tie or counted on its own side.
+  :one_extra(longer, at) = likeness else return false
+  (own, other) = if longer is :old_version {
+    (counts.old_only, counts.new_only)
+  } else {
+    (counts.new_only, counts.old_only)
+  }
+
+  at <= counts.matched and other == 0 and own == if @tie is none { 1 } else { 0 }
+}
+
 // Whether the counts are true with these added, where a record on one side is a backlog's first.
 spec fn Comparison.would_account(self, matched: Int, old_only: Int, new_only: Int) -> Bool {
   counts = @tally.counts
@@ -81,11 +108,13 @@ pub fn Comparison.new(
 
 // `is_last` says that this version's output ends with these records.
 pub fn Comparison.add(edit self, side: Side, take records: List<Record>, is_last: Bool) {
+  proved require not if side is :old_version { @olds.has_ended } else { @news.has_ended }
   claim @olds.history
     == if side is :old_version { old @olds.history + old records } else { old @olds.history }
   claim @news.history
     == if side is :new_version { old @news.history + old records } else { old @news.history }
 
+  spec before = self
   @unseen_fields.retain(name => not records.any(record => record.has_field(name)))
   edit queue = match side {
     :old_version => @olds
@@ -94,6 +123,19 @@ pub fn Comparison.add(edit self, side: Side, take records: List<Record>, is_last
 
   queue.add(records)
   if is_last { queue.end() }
+  prove every likeness: Likeness {
+    if likeness.fits(@olds.output(), @news.output(), @tolerances) { before.fits(likeness) }
+  } by {
+    fitted_earlier(
+      likeness,
+      before.olds.output(),
+      before.news.output(),
+      @olds.output(),
+      @news.output(),
+      @tolerances,
+    )
+  }
+
   while @count_next() {}
 }
 
@@ -121,6 +163,24 @@ pub fn Comparison.is_finished(self) -> Bool {
     totals_of(@tally.counts).account_for(@olds.history, @news.history, @tolerances)
   }
 
+  // One missing record, wherever it is and whichever version lacks it, is the only difference.
+  claim if result {
+    every at in 0..@olds.history.size {
+      if outputs.all_match(@olds.history.without(at), @news.history, @tolerances) {
+        @tally.counts == Counts { matched: @news.received, old_only: 1 }
+      }
+    }
+  }
+
+  claim if result {
+    every at in 0..@news.history.size {
+      if outputs.all_match(@olds.history, @news.history.without(at), @tolerances) {
+        @tally.counts == Counts { matched: @olds.received, new_only: 1 }
+      }
+    }
+  }
+
+  proof missing_record_fits(self)
   @olds.has_ended and @news.has_ended and @olds.size() == 0 and @news.size() == 0
 }
 
@@ -137,6 +197,7 @@ fn Comparison.count_next(edit self) -> Bool {
 
     olds = @olds.window(@lookahead) else return false
     news = @news.window(@lookahead) else return false
+    proof extra_is_in_sight(self, olds, news)
     match align.examine(olds, news, @tolerances) {
       :extra_in(:old_version) => @count_one_sided(1, 0)
       :extra_in(:new_version) => @count_one_sided(0, 1)
@@ -158,6 +219,9 @@ fn Comparison.count_next(edit self) -> Bool {
 }
 
 fn Comparison.follow_tie(edit self) {
+  proved require @tie is not none, @olds.sees_past_first(), @news.sees_past_first()
+
+  proof tie_goes_on(self)
   fits_old = @olds.size() > 1 and changes.is_match(@olds.second(), @news.first(), @tolerances)
   fits_new = @news.size() > 1 and changes.is_match(@olds.first(), @news.second(), @tolerances)
   if not fits_new { return @break_tie(:old_version) }
@@ -172,15 +236,24 @@ fn Comparison.follow_tie(edit self) {
 }
 
 fn Comparison.break_tie(edit self, longer: Side) {
+  proved require every likeness: Likeness {
+    if @fits(likeness) { likeness is :one_extra(side, _) and side == longer }
+  }
+
   tie = @tie.take() else panic("there's a tie")
   reading = if longer is :old_version { tie.if_old } else { tie.if_new }
   @tally.add_one_sided(longer, reading.extra)
   @tally.add_matches(tie.pairs, reading.tolerated)
   if longer is :old_version { @olds.drop_first() } else { @news.drop_first() }
+  prove @olds.output() == (old self).olds.output() and @news.output() == (old self).news.output()
+  prove every likeness: Likeness {
+    if likeness.fits(@olds.output(), @news.output(), @tolerances) { (old self).fits(likeness) }
+  }
 }
 
 fn Comparison.follow(edit self, plan: Plan) {
   proved require @tie is none
+  proved require every likeness: Likeness { not @fits(likeness) }
 
   if plan.is_guess and @first_guess is none {
     @first_guess = (@olds.first().line, @news.first().line)
@@ -200,14 +273,30 @@ fn Comparison.count_pair(edit self, take found: List<changes.Change>) {
   require @olds.size() > 0, @news.size() > 0
   proved require @tie is none
   proved require found.is_empty() == changes.matches(@olds.first(), @news.first(), @tolerances)
+  proved require every likeness: Likeness {
+    if @fits(likeness) { found.is_empty() }
+  }
 
   @tally.add_pair(@olds.first(), @news.first(), found)
   @olds.drop_first()
   @news.drop_first()
 }
 
+// Whether these records are just the extra one, which hasn't been counted yet.
+spec fn Comparison.is_extra_next(self, likeness: Likeness, old_count: Int, new_count: Int) -> Bool {
+  :one_extra(longer, at) = likeness else return false
+  at <= @tally.counts.matched
+    and @tally.counts.old_only == 0
+    and @tally.counts.new_only == 0
+    and old_count == Int(longer is :old_version)
+    and new_count == Int(longer is :new_version)
+}
+
 fn Comparison.count_one_sided(edit self, old_count: Size, new_count: Size) {
   proved require @tie is none
+  proved require every likeness: Likeness {
+    if @fits(likeness) { @is_extra_next(likeness, old_count, new_count) }
+  }
 
   for _ in 0..old_count {
     invariant @would_account(0, 0, 0)

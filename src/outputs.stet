@@ -1,7 +1,7 @@
 // What the counts mean, in terms of the two whole outputs. Only claims use this module.
 import ./changes { matches }
 import ./records { Record }
-import ./tally { Counts }
+import ./tally { Counts, Side }
 import ./tolerances { Tolerances }
 
 // `Counts`, with numbers that can't overflow.
@@ -54,4 +54,52 @@ spec fn Totals.without_pair(self, is_match: Bool) -> Totals {
   } else {
     Totals { ..self, changed: @changed - 1 }
   }
+}
+
+// Whether the two lists match record for record.
+pub spec fn all_match(olds: [Record], news: [Record], tolerances: Tolerances) -> Bool {
+  olds.size == news.size and every at in 0..olds.size { matches(olds[at], news[at], tolerances) }
+}
+
+// The two cases in which the alignment has to be exactly right.
+pub spec type Likeness =
+  | all_match
+  | one_extra(Side, Int)  // All match but the record at this position in this version's output.
+
+// The records of one output that have arrived so far.
+pub spec data Output { records: List<Record>, has_ended: Bool }
+
+// Whether the outputs are alike in this way, as far as they've arrived.
+pub spec fn Likeness.fits(self, olds: Output, news: Output, tolerances: Tolerances) -> Bool {
+  opaque
+
+  @fits_sizes(olds, news) and every i in 0..olds.records.size, j in 0..news.records.size {
+    if @are_partners(i, j) { matches(olds.records[i], news.records[j], tolerances) }
+  }
+}
+
+pub spec fn Likeness.are_partners(self, old_at: Int, new_at: Int) -> Bool {
+  match self {
+    :all_match => old_at == new_at
+    :one_extra(:old_version, at) => old_at == if new_at < at { new_at } else { new_at + 1 }
+    :one_extra(:new_version, at) => new_at == if old_at < at { old_at } else { old_at + 1 }
+  }
+}
+
+pub spec fn Likeness.fits_sizes(self, olds: Output, news: Output) -> Bool {
+  match self {
+    :all_match => has_surplus(olds, news, 0)
+    :one_extra(:old_version, at) => has_surplus(olds, news, 1) and may_reach(news, at)
+    :one_extra(:new_version, at) => has_surplus(news, olds, 1) and may_reach(olds, at)
+  }
+}
+
+// Whether `longer` can still end up with this many more records than `shorter`.
+spec fn has_surplus(longer: Output, shorter: Output, surplus: Int) -> Bool {
+  (not longer.has_ended or longer.records.size >= shorter.records.size + surplus)
+    and (not shorter.has_ended or longer.records.size <= shorter.records.size + surplus)
+}
+
+spec fn may_reach(output: Output, size: Int) -> Bool {
+  not output.has_ended or size <= output.records.size
 }
