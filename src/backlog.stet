@@ -12,13 +12,15 @@ const min_window_size = 64
 
 pub type Backlog {
   records: List<Record> = [],
-  offsets: List<Int> = [],  // how many bytes of records came before each
-  next_offset: Int = 0,
+  offsets: List<Size> = [],  // how many bytes of records came before each
+  next_offset: Size = 0,
   next: Size = 0,  // the records before this one have been counted
   pub readonly received: Int = 0,
   pub readonly has_ended: Bool = false,
   pub readonly history: ProofOnly<List<Record>> = proof_only([]),  // all that have arrived
 } where next <= records.size
+  claim @offsets.size == @records.size
+
   // The records that are kept are the latest to arrive.
   claim @received == @history.size and @records.size <= @received
   claim every at, record in @records { record == @history[@received - @records.size + at] }

@@ -114,6 +114,9 @@ pub fn Comparison.add(edit self, side: Side, take records: List<Record>, is_last
   claim @news.history
     == if side is :new_version { old @news.history + old records } else { old @news.history }
 
+  // It never stalls: it's either finished, or waiting for a version that has more to give.
+  claim @is_finished() or @needs(:old_version) or @needs(:new_version)
+
   spec before = self
   @unseen_fields.retain(name => not records.any(record => record.has_field(name)))
   edit queue = match side {
@@ -142,6 +145,10 @@ pub fn Comparison.add(edit self, side: Side, take records: List<Record>, is_last
 // Whether the comparison is waiting for this version. If it isn't, more records would only take up
 // memory, so the caller should hold them back.
 pub fn Comparison.needs(self, side: Side) -> Bool {
+  claim if result {
+    not if side is :old_version { @olds.has_ended } else { @news.has_ended }
+  }
+
   match side {
     :old_version => is_needed(@olds, @news, @lookahead)
     :new_version => is_needed(@news, @olds, @lookahead)
@@ -154,6 +161,7 @@ fn is_needed(queue: Backlog, other: Backlog, lookahead: Lookahead) -> Bool {
 }
 
 pub fn Comparison.is_finished(self) -> Bool {
+  claim if result { @olds.has_ended and @news.has_ended }
   claim if result {
     @olds.received == @tally.counts.matched + @tally.counts.changed + @tally.counts.old_only
       and @news.received == @tally.counts.matched + @tally.counts.changed + @tally.counts.new_only
@@ -161,6 +169,12 @@ pub fn Comparison.is_finished(self) -> Bool {
 
   claim if result {
     totals_of(@tally.counts).account_for(@olds.history, @news.history, @tolerances)
+  }
+
+  // No difference is counted exactly when the outputs match record for record.
+  claim if result {
+    (@tally.counts == Counts { matched: @tally.counts.matched })
+      == outputs.all_match(@olds.history, @news.history, @tolerances)
   }
 
   // One missing record, wherever it is and whichever version lacks it, is the only difference.
@@ -181,11 +195,17 @@ pub fn Comparison.is_finished(self) -> Bool {
   }
 
   proof missing_record_fits(self)
+  proof only_matches(totals_of(@tally.counts), @olds.history, @news.history, @tolerances)
+  prove if outputs.all_match(@olds.history, @news.history, @tolerances) { @fits(:all_match) }
   @olds.has_ended and @news.has_ended and @olds.size() == 0 and @news.size() == 0
 }
 
 // Takes one step, or returns false if more records have to arrive first.
 fn Comparison.count_next(edit self) -> Bool {
+  claim if not result {
+    @is_finished() or @needs(:old_version) or @needs(:new_version)
+  }
+
   if @tie is not none {
     if not (@olds.sees_past_first() and @news.sees_past_first()) { return false }
     @follow_tie()

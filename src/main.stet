@@ -46,6 +46,14 @@ fn trouble(message: Str) -> u8 { io.report(2, "oldnew: {system.unquoted_line(mes
 fn compare(options: Options) -> u8 {
   claim if result == 0 { Outcome.verdict returned :equivalent }
 
+  // Exit code 0 means that the outputs match, under the tolerances on the command line.
+  claim if result == 0 {
+    any runner.run returned outcome {
+      outcome.shows_equivalence()
+        and outcome.comparison.tolerances.are_declared_by(options.tolerance, options.key)
+    }
+  }
+
   declared = Tolerances.of(options.tolerance, options.key) catch e {
     return match e {
       UnknownRule(bad) =>

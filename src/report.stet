@@ -5,6 +5,7 @@ import unicode
 import unix
 import ./changes { Change }
 import ./comparison { Comparison }
+import ./outputs
 import ./records { Record, Value }
 import ./tally { Counts, FieldChange, Tally }
 import ./verdict { Ending, Verdict }
@@ -14,7 +15,21 @@ pub data Run { ending: Ending, header: List<Text>? = none, errors: List<u8> = []
 
 pub data Outcome { old_run: Run, new_run: Run, comparison: Comparison }
 
+// Both versions exited with 0, and their whole outputs match record for record.
+pub spec fn Outcome.shows_equivalence(self) -> Bool {
+  @old_run.ending is :exited(0)
+    and @new_run.ending is :exited(0)
+    and @has_same_header()
+    and @comparison.olds.has_ended
+    and @comparison.news.has_ended
+    and outputs.all_match(
+      @comparison.olds.history, @comparison.news.history, @comparison.tolerances,
+    )
+}
+
 pub fn Outcome.verdict(self) -> Verdict {
+  proved require @comparison.is_finished()
+  claim (result is :equivalent) == @shows_equivalence()
   claim if result is :equivalent {
     @old_run.ending is :exited(0)
       and @new_run.ending is :exited(0)
@@ -33,6 +48,8 @@ fn Outcome.compared_columns(self, run: Run) -> List<Text> {
 }
 
 pub fn Outcome.text(self, max_listed: Size) -> Text {
+  proved require @comparison.is_finished()
+
   totals = @comparison.tally
   sections = [
     headline(@verdict()),

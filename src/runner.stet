@@ -17,6 +17,11 @@ const max_queued_bytes = 256 << 10
 // If it fails, both versions are killed before their input is closed, so that neither takes a part
 // of the input for all of it. An `io.Error` is from a temporary file.
 pub fn run(setup: Setup, take input: io.Reader, take compared: Comparison) -> Outcome {
+  claim if succeeds {
+    result.comparison.is_finished()
+      and identical(result.comparison.tolerances, (old compared).tolerances)
+  }
+
   var running = Children<Side>.new(max_queued_bytes)
   var versions = [
     Version.start(edit running, :old_version, setup.old_command, setup.layout, setup.timeout),
@@ -36,6 +41,9 @@ fn run_to_end(
   edit input: io.Reader,
   edit compared: Comparison,
 ) {
+  claim if succeeds { compared.is_finished() }
+  claim identical(compared.tolerances, old compared.tolerances)
+
   var has_input_ended = false
   while not compared.is_finished() {
     for edit each in versions { each.send_input(edit running, has_input_ended) }

@@ -142,3 +142,39 @@ proof fn missing_record_fits(compared: Comparison) {
     }
   }
 }
+
+proof fn only_matches(totals: Totals, olds: [Record], news: [Record], tolerances: Tolerances) {
+  decreases olds.size + news.size
+  claim if totals.account_for(olds, news, tolerances) {
+    totals.changed >= 0 and totals.old_only >= 0 and totals.new_only >= 0
+  }
+
+  claim if totals.account_for(olds, news, tolerances)
+      and totals == Totals { matched: totals.matched } {
+    outputs.all_match(olds, news, tolerances)
+  }
+
+  (fewer_olds, fewer_news) = (olds[..max(olds.size - 1, 0)], news[..max(news.size - 1, 0)])
+  if olds.size > 0 {
+    only_matches(Totals { ..totals, old_only: totals.old_only - 1 }, fewer_olds, news, tolerances)
+  }
+
+  if news.size > 0 {
+    only_matches(Totals { ..totals, new_only: totals.new_only - 1 }, olds, fewer_news, tolerances)
+  }
+
+  if olds.size > 0 and news.size > 0 {
+    only_matches(
+      Totals { ..totals, matched: totals.matched - 1 },
+      fewer_olds,
+      fewer_news,
+      tolerances,
+    )
+    only_matches(
+      Totals { ..totals, changed: totals.changed - 1 },
+      fewer_olds,
+      fewer_news,
+      tolerances,
+    )
+  }
+}
