@@ -21,6 +21,8 @@
   last line feed, and CSV and JSON skip a byte-order mark.
 - A blank line is a record. So is one that doesn't fit the format, whose only field is `(unparsed)`.
   That includes JSON that repeats a name, has half a surrogate pair or nests over 100 deep.
+- If any field is a key or has a rule of its own, `*` doesn't cover `(unparsed)`, since such a record
+  may hold that field.
 - A header isn't a record. But headers that differ, even in order, make the versions different.
   Ignored columns are left out of that. A cell beyond the header is named by its number.
 - JSON arrays are compared by position. A member whose name is empty or has one of `.[("` is written

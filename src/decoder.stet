@@ -4,13 +4,11 @@ import csv
 import streams
 import system
 import ./json_fields
-import ./records { Field, Record, Value }
+import ./records { Field, Record, Value, unparsed }
 
 pub type Format = lines | csv | tsv | jsonl
 
 pub data Layout { format: Format = :lines, has_header: Bool = true }
-
-const unparsed = "(unparsed)"
 
 pub type Decoder {
   layout: Layout,

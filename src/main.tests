@@ -49,6 +49,16 @@ test "tolerances decide between exit codes 0 and 1" {
   })
 }
 
+test "* doesn't excuse a malformed row that may hold a stricter field" {
+  with_versions(prints("item,stamp\n5\" nail,1\n"), prints("item,stamp\n5\" NAIL,1\n"), () => {
+    loose = "{both} -f csv -t *={each("ignore", "case")}"
+    expect run_command("{loose} -t item=exact").exit_code == 1
+    expect run_command("{loose} -k item").exit_code == 1
+    expect run_command("{loose} -t item=exact -t (unparsed)=case").exit_code == 0
+    expect run_command(loose).exit_code == 0
+  })
+}
+
 test "a key keeps two similar records from being paired" {
   with_versions(prints("a,b,c\n1,X,0\n1,y,0\n"), prints("a,b,c\n1,x,0\n2,y,0\n"), () => {
     expect run_command("{both} -f csv").stdout.contains("0  matched\n  2  changed\n")

@@ -9,6 +9,9 @@ pub data Value { text: Text, value_type: ValueType = :text }
 // JSON array, `indexes` says which item this is.
 pub data Field { name: Text, value: Value, indexes: List<Int> = [] }
 
+// The only field of a record that doesn't fit the format.
+pub const unparsed = "(unparsed)"
+
 pub type Record {
   pub readonly line: Int,            // where it begins in its version's output, counted from 1
   pub readonly text: Text,           // as it was written, without its last line feed

@@ -1,7 +1,7 @@
 // The differences that the user has declared to be harmless, field by field.
 import unicode
 import ./numbers { Number }
-import ./records { Value }
+import ./records { Value, unparsed }
 
 // `rough` is for the search for pairs, where exact arithmetic would be too slow.
 pub data Limit { exact: Number, rough: F64 }
@@ -15,6 +15,8 @@ pub data Tolerance {
   absolute: Limit? = none,
   percent: Limit? = none,  // of the old value
 }
+
+const no_tolerance = Tolerance {}
 
 pub type Tolerances {
   by_field: Map<Text, Tolerance> = Map(),
@@ -41,6 +43,7 @@ pub fn Tolerances.of(rules: [(Text, Text)], keys: [Text]) -> Tolerances {
   var all = Tolerances { for_other_fields: Tolerance.of("*", rules) }
   for at, (field, _) in rules {
     invariant every name: Text { all.by_field.has(name) == is_named(name, rules[..at]) }
+    invariant all.by_field.is_empty() == not names_a_field(rules[..at], [])
     invariant every name, tolerance in all.by_field {
       tolerance.follows(name, rules) and not tolerance.is_key
     }
@@ -50,6 +53,8 @@ pub fn Tolerances.of(rules: [(Text, Text)], keys: [Text]) -> Tolerances {
 
   for at, field in keys {
     invariant all.are_declared_by(rules, keys[..at])
+    invariant all.for_other_fields.follows("*", rules) and not all.for_other_fields.is_key
+    invariant all.by_field.is_empty() == not names_a_field(rules, keys[..at])
     invariant every name: Text {
       all.by_field.has(name) == (is_named(name, rules) or keys[..at].has(name))
     }
@@ -84,7 +89,7 @@ pub spec fn Tolerances.are_declared_by(self, rules: [(Text, Text)], keys: [Text]
     @for_field(name).is_key == keys.has(name)
       and if is_named(name, rules) {
         @for_field(name).follows(name, rules)
-      } else if keys.has(name) {
+      } else if keys.has(name) or (name == unparsed and names_a_field(rules, keys)) {
         not @for_field(name).is_lenient()
       } else {
         @for_field(name).follows("*", rules)
@@ -94,6 +99,10 @@ pub spec fn Tolerances.are_declared_by(self, rules: [(Text, Text)], keys: [Text]
 
 spec fn is_named(name: Str, rules: [(Text, Text)]) -> Bool {
   name != "*" and any rule in rules { rule.0 == name }
+}
+
+spec fn names_a_field(rules: [(Text, Text)], keys: [Text]) -> Bool {
+  keys.size > 0 or any rule in rules { rule.0 != "*" }
 }
 
 spec fn Tolerance.follows(self, name: Str, rules: [(Text, Text)]) -> Bool {
@@ -140,7 +149,10 @@ spec fn Tolerance.is_lenient(self) -> Bool {
 pub fn Tolerances.named_fields(self) -> List<Text> { @by_field.keys() }
 
 pub fn Tolerances.for_field(self, name: Str) -> read Tolerance {
-  @by_field.get(name) else @for_other_fields
+  if @by_field.get(name) is some(own) { return own }
+
+  // A record that couldn't be split may hold a field that "*" doesn't cover.
+  if name == unparsed and not @by_field.is_empty() { no_tolerance } else { @for_other_fields }
 }
 
 // Returns false if it's not a rule.
