@@ -20,7 +20,8 @@
   members, and LF against CR LF. With `lines`, a CR is part of the line. No format minds a missing
   last line feed, and CSV and JSON skip a byte-order mark.
 - A blank line is a record. So is one that doesn't fit the format, whose only field is `(unparsed)`.
-  That includes JSON that repeats a name, has half a surrogate pair or nests over 100 deep.
+  That includes JSON that repeats a name, has half a surrogate pair, nests over 100 deep or escapes
+  one of the private characters U+10FE00 to U+10FEFF.
 - If any field is a key or has a rule of its own, `*` doesn't cover `(unparsed)`, since such a record
   may hold that field.
 - A header isn't a record. But headers that differ, even in order, make the versions different.

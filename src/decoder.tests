@@ -43,6 +43,30 @@ test "bytes that aren't UTF-8 stay distinct" {
   expect found.size == 2 and found[0].fields != found[1].fields
 }
 
+fn is_same(format: Format, was: [u8], now: [u8]) -> Bool {
+  decode(format, [was], false).map(record => record.fields)
+    == decode(format, [now], false).map(record => record.fields)
+}
+
+test "a byte that isn't UTF-8 differs from the character that stands for it" {
+  raw: List<u8> = ['"', 0xe9, '"']
+  expect not is_same(
+    each(Format.all),
+    raw,
+    each("\"\u{10fee9}\"", `"\udbff\udee9"`, `"\uDBFF\uDEE9"`),
+  )
+}
+
+test "each format overlooks its own differences of spelling, and no others" {
+  format = each(Format.all)
+  expect is_same(format, "1", "1\n")
+  expect is_same(format, "1\r\n", "1\n") == (format is not :lines)
+  expect is_same(format, "\u{feff}1\n", "1\n") == (format is :csv | :jsonl)
+  expect is_same(format, `"1"`, "1") == (format is :csv)
+  expect is_same(format, `"\ud83d\ude00"`, `"😀"`) == (format is :jsonl)
+  expect not is_same(format, each("1\n\n", "1\u{0}\n", "1\n1\n", "1.0\n", ""), "1\n")
+}
+
 table Piece | bytes: Str {
   letter    | "é"
   comma     | ","

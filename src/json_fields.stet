@@ -5,11 +5,17 @@ import ./records { Field, Value }
 // Returns none unless the text is JSON that can be read with nothing lost. The parser refuses a
 // repeated name, but it would read every half of a surrogate pair as the same character.
 pub fn fields_of(text: Str) -> List<Field>? {
-  if json.has_lone_surrogate(text) { return none }
+  if json.has_lone_surrogate(text) or may_escape_raw_byte(text) { return none }
   document = json.parse_with(text, json.Options {}) catch _ { return none }
   var fields = List<Field>()
   add_fields(edit fields, document.root(), "", [])
   fields
+}
+
+// The decoder keeps a byte that isn't UTF-8 as one of these private characters, so an escape of one
+// would be read as the same value.
+fn may_escape_raw_byte(text: Str) -> Bool {
+  (text.contains(`\ud`) or text.contains(`\uD`)) and text.lower_ascii().contains(`\udbff\ude`)
 }
 
 // The parser's limit on nesting bounds this recursion.
