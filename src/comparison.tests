@@ -141,6 +141,31 @@ test "every record is counted once, and timing makes no difference" (
   expect total == at_once.counts and comparison.tally.kinds == at_once.kinds
 }
 
+fn letters(text: Str) -> List<Text> { text.char_list().map(letter => "{letter}") }
+
+test "timing makes no difference to a tie, however it ends" {
+  olds = letters("ababab" + each("", "a", "c", "ac", "abc"))
+  news = letters("bababa" + each("", "b", "c", "bc", "bac"))
+  var comparison = Comparison(declared([]), 1, 3), unsent = [numbered(olds), numbered(news)]
+  order = if each(true, false) {
+    [Side.old_version, :new_version]
+  } else {
+    [Side.new_version, :old_version]
+  }
+
+  while not comparison.is_finished() {
+    side = order.first_where(either => comparison.needs(either)) else panic("it has stalled")
+    edit rest = unsent[Int(side)]
+    if rest.is_empty() {
+      comparison.add(side, [], true)
+    } else {
+      comparison.add(side, [rest.remove(0)], false)
+    }
+  }
+
+  expect comparison.tally == compare(olds, news, lookahead: 1).tally
+}
+
 test "records are counted as they arrive, and a version that's ahead is held back" {
   var comparison = Comparison(declared([]), 1000, 3)
   comparison.add(:old_version, numbered(["a", "b", "c"]), false)

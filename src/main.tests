@@ -2,6 +2,7 @@
 // scripts in test/ use real processes.
 import exec { Script }
 import tasks
+import unix
 import server/scenarios { CommandResult, run_command, start_command }
 
 with scenarios
@@ -23,6 +24,7 @@ fn prints(text: Str, code: Int = 0) -> Script {
 test "both versions get the input, from a file or from standard input" {
   with_versions(prints("a\nb\n"), prints("a\nb\n"), () => {
     result = if each(true, false) { run_command("{both} in") } else { run_command(both, "x\ny\n") }
+    expect Exec.stdin_of(0) == "x\ny\n" and Exec.stdin_of(1) == "x\ny\n"
     expect result == CommandResult {
       stdout: """
         EQUIVALENT
@@ -108,12 +110,53 @@ test "the report doesn't depend on which version is ahead" (
   })
 }
 
+type Digit = Int where 0 <= it <= 2
+
+// The proofs begin with the records that reach the comparison. This covers their way there.
+test "every record that's printed is counted, and only the same ones give exit code 0" (
+  format: Format,
+  olds: List<Digit>,
+  other: List<Digit>?,
+  pauses: List<Pause>,
+) {
+  news = other else olds
+  was = stutters(olds.map(n => "{n}\n").join(""), pauses)
+  with_versions(was, stutters(news.map(n => "{n}").join("\n"), pauses.reversed()), () => {
+    result = run_command("{both} -f {format.name} --no-header --lookahead 2 in")
+    expect result.exit_code == Int(olds != news)
+    paired = count_of("matched", result.stdout) + count_of("changed", result.stdout)
+    expect paired + count_of("only in old", result.stdout) == olds.size
+    expect paired + count_of("only in new", result.stdout) == news.size
+  })
+}
+
+fn count_of(label: Str, printed: Str) -> Int {
+  row = printed.lines().first_where(line => line.ends_with("  {label}")) else panic("it's listed")
+  row.trim_suffix(label).trim().to_int() else panic("it has a count")
+}
+
+test "a JSON tolerance covers its own path, and no change of type" {
+  was = prints(`{"items": [{"price": 1}, {"price": 2}], "price": 3, "note": null}`)
+  now = prints(`{"items": [{"price": 1.5}, {"price": "2"}], "price": 3.5}`)
+  with_versions(was, now, () => {
+    expect run_command("{both} -f jsonl -t items[].price=1").stdout.contains("""
+        1 record: items[].price changed type, note removed, price increased
+          old line 1, new line 1
+            items[1].price: 2 -> "2"
+            note: null -> (absent)
+            price: 3 -> 3.5
+
+      """)
+  })
+}
+
 test "a signal ends the run with no verdict" {
+  (signal, code) = each((unix.SignalKind.term, 143), (:int, 130), (:hup, 129))
   with_versions(prints("a\n"), prints("a\n"), () => {
     process = start_command(both)
     _ = tasks.sleep(1s)
-    process.signal(:term)
-    expect process.wait_for_exit(1m) == 143 and process.stdout() == ""
+    process.signal(signal)
+    expect process.wait_for_exit(1m) == code and process.stdout() == ""
   })
 }
 

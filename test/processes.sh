@@ -37,6 +37,12 @@ expect_text '1,000,000  matched'
 cmp in new.in
 [ -z "$(ls -A spools)" ] || fail "temporary files were left behind"
 
+# The same, with the new version ahead and the input from a pipe.
+rm done
+cat in | expect_exit 0 --old "${last%new.in}old.in" --new 'cat; touch done'
+expect_text '1,000,000  matched'
+cmp in old.in
+
 rm done
 (TMPDIR="$PWD/missing"; expect_exit 2 --old 'cat; touch done' --new "$last" in)
 expect_text "can't use a temporary file"
@@ -53,7 +59,19 @@ expect_exit 3 --old 'setsid sleep 60 & echo $! > left.pid' --new true /dev/null
 expect_text 'still running'
 is_gone left.pid || fail "a process was left behind"
 
-for signal in TERM KILL; do
+# A version that runs out of time is killed with all that it started, even if that ignores SIGTERM.
+expect_exit 3 --old true --new 'trap "" TERM; setsid sleep 60 & echo $! > late.pid; wait' \
+  --timeout 2s /dev/null
+expect_text 'ran out of time'
+is_gone late.pid || fail "a process outlived the timeout"
+
+# So is a version that's still running when the comparison has to give up.
+(TMPDIR="$PWD/missing"
+  expect_exit 2 --old 'until [ -s idle.pid ]; do sleep 0.1; done; cat' \
+    --new 'setsid sleep 60 & echo $! > idle.pid; wait' in)
+is_gone idle.pid || fail "a process outlived a failure"
+
+for signal in TERM HUP KILL; do
   rm -f child.pid
   "$PROGRAM" --old 'sleep 60 & echo $! > child.pid; wait' --new cat /dev/null > out 2>&1 &
   await test -s child.pid
@@ -61,3 +79,5 @@ for signal in TERM KILL; do
   if wait $!; then fail "it exited with 0 after SIG$signal"; fi
   await is_gone child.pid
 done
+
+[ -z "$(ls -A spools)" ] || fail "temporary files were left behind"

@@ -1,0 +1,40 @@
+type Bulk = small | medium | large
+type Batch = Int where 1 <= it <= 40
+
+const records_by_bulk = [
+  Record.whole(1, "", "line"),
+  Record.whole(1, "x".repeat(1024), "line"),
+  Record.whole(1, "x".repeat(3000), "line"),
+]
+
+// How many of these records a window holds, if they're all that's left of an output.
+fn plain_window_size(records: [Record], lookahead: Lookahead) -> Int {
+  var size = 0, bytes = 0
+  while size < min(records.size, 2 * lookahead) and (size < 64 or bytes < 2 * lookahead * 1024) {
+    bytes += records[size].text.size
+    size += 1
+  }
+
+  size
+}
+
+// The alignment only sees windows, so this is why timing can't change the counts.
+test "a window is the same however early it's given" (runs: List<(Bulk, Batch)>, batch: Batch) {
+  lookahead = each(3, 40)
+  var all = List<Record>(), queue = Backlog(), passed = 0
+  for (bulk, count) in runs.first_items(8) { all.grow_by(count, records_by_bulk[Int(bulk)]) }
+  while passed < all.size {
+    if queue.window(lookahead) is some(window) {
+      size = window.records.size
+      expect size == plain_window_size(all[passed..], lookahead)
+      expect window.is_last == (passed + size == all.size)
+      for _ in 0..size.ceil_div(2) { queue.drop_first() }
+      passed += size.ceil_div(2)
+    } else if queue.received < all.size {
+      queue.add(all[queue.received..].first_items(batch))
+    } else {
+      expect not queue.has_ended
+      queue.end()
+    }
+  }
+}
