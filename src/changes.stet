@@ -53,7 +53,6 @@ pub fn between(was: Record, now: Record, tolerances: Tolerances) -> List<Change>
 
   var found = List<Change>(), i = 0, j = 0
   while i < was.fields.size or j < now.fields.size {
-    invariant 0 <= i <= was.fields.size and 0 <= j <= now.fields.size
     invariant if found.is_empty() {
       (every k in 0..i { is_kept(was.fields[k], now.fields, tolerances) })
         and (every k in 0..j { was_there(now.fields[k], was.fields, tolerances) })

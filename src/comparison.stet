@@ -117,7 +117,6 @@ pub fn Comparison.add(edit self, side: Side, take records: List<Record>, is_last
   // It never stalls: it's either finished, or waiting for a version that has more to give.
   claim @is_finished() or @needs(:old_version) or @needs(:new_version)
 
-  spec before = self
   @unseen_fields.retain(name => not records.any(record => record.has_field(name)))
   edit queue = match side {
     :old_version => @olds
@@ -126,19 +125,6 @@ pub fn Comparison.add(edit self, side: Side, take records: List<Record>, is_last
 
   queue.add(records)
   if is_last { queue.end() }
-  prove every likeness: Likeness {
-    if likeness.fits(@olds.output(), @news.output(), @tolerances) { before.fits(likeness) }
-  } by {
-    fitted_earlier(
-      likeness,
-      before.olds.output(),
-      before.news.output(),
-      @olds.output(),
-      @news.output(),
-      @tolerances,
-    )
-  }
-
   while @count_next() {}
 }
 
@@ -217,7 +203,6 @@ fn Comparison.count_next(edit self) -> Bool {
 
     olds = @olds.window(@lookahead) else return false
     news = @news.window(@lookahead) else return false
-    proof extra_is_in_sight(self, olds, news)
     match align.examine(olds, news, @tolerances) {
       :extra_in(:old_version) => @count_one_sided(1, 0)
       :extra_in(:new_version) => @count_one_sided(0, 1)
@@ -241,7 +226,6 @@ fn Comparison.count_next(edit self) -> Bool {
 fn Comparison.follow_tie(edit self) {
   proved require @tie is not none, @olds.sees_past_first(), @news.sees_past_first()
 
-  proof tie_goes_on(self)
   fits_old = @olds.size() > 1 and changes.is_match(@olds.second(), @news.first(), @tolerances)
   fits_new = @news.size() > 1 and changes.is_match(@olds.first(), @news.second(), @tolerances)
   if not fits_new { return @break_tie(:old_version) }
@@ -265,10 +249,6 @@ fn Comparison.break_tie(edit self, longer: Side) {
   @tally.add_one_sided(longer, reading.extra)
   @tally.add_matches(tie.pairs, reading.tolerated)
   if longer is :old_version { @olds.drop_first() } else { @news.drop_first() }
-  prove @olds.output() == (old self).olds.output() and @news.output() == (old self).news.output()
-  prove every likeness: Likeness {
-    if likeness.fits(@olds.output(), @news.output(), @tolerances) { (old self).fits(likeness) }
-  }
 }
 
 fn Comparison.follow(edit self, plan: Plan) {

@@ -23,8 +23,6 @@ proof fn first_compared(fields: [Field], at: Int, tolerances: Tolerances) {
     } else {
       [fields[at]] + compared(fields[at + 1..], tolerances)
     }
-
-  prove fields[at..] == [fields[at]] + fields[at + 1..]
 }
 
 proof fn none_comes_before(record: Record, at: Int, tolerances: Tolerances) {
@@ -33,17 +31,6 @@ proof fn none_comes_before(record: Record, at: Int, tolerances: Tolerances) {
   claim every field in compared(record.fields[at..], tolerances) {
     not field.comes_before(record.fields[at])
   }
-
-  prove every field in record.fields[at..] { not field.comes_before(record.fields[at]) }
-}
-
-proof fn firsts_agree(a: Field, olds: [Field], b: Field, news: [Field], tolerances: Tolerances) {
-  claim all_agree([a] + olds, [b] + news, tolerances)
-    == (agree(a, b, tolerances) and all_agree(olds, news, tolerances))
-
-  prove every at in 0..olds.size { ([a] + olds)[at + 1] == olds[at] }
-  prove every at in 0..news.size { ([b] + news)[at + 1] == news[at] }
-  prove ([a] + olds)[0] == a and ([b] + news)[0] == b
 }
 
 proof fn one_step(was: Record, i: Int, now: Record, j: Int, tolerances: Tolerances) {
@@ -77,18 +64,5 @@ proof fn one_step(was: Record, i: Int, now: Record, j: Int, tolerances: Toleranc
     none_comes_before(was, i, tolerances)
   }
 
-  if j < now.fields.size {
-    first_compared(now.fields, j, tolerances)
-    none_comes_before(now, j, tolerances)
-  }
-
-  if i < was.fields.size and j < now.fields.size {
-    firsts_agree(
-      was.fields[i],
-      compared(was.fields[i + 1..], tolerances),
-      now.fields[j],
-      compared(now.fields[j + 1..], tolerances),
-      tolerances,
-    )
-  }
+  if j < now.fields.size { none_comes_before(now, j, tolerances) }
 }

@@ -42,11 +42,6 @@ proof fn percent_rescaled(distance: Number, whole: Number, percent: Number) {
   power_of_sum(10, distance.exponent + 5000, 5002)
   power_of_sum(10, 5000, 2)
   prove Int(10).power(2) == 100
-  prove Int(10).power(distance.exponent + 10_002)
-    == Int(10).power(distance.exponent + 5000) * 100 * units_in_one()
   power_of_sum(10, whole.exponent + 5000, percent.exponent + 5000)
-  prove distance.digits.value() * Int(10).power(distance.exponent + 10_002)
-    == distance.units() * 100 * units_in_one()
   prove whole.units().abs() == whole.digits.value().abs() * Int(10).power(whole.exponent + 5000)
-  prove limit * Int(10).power(exponent + 10_002) == whole.units().abs() * percent.units()
 }
