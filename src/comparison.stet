@@ -114,6 +114,10 @@ pub fn Comparison.add(edit self, side: Side, take records: List<Record>, is_last
   claim @news.history
     == if side is :new_version { old @news.history + old records } else { old @news.history }
 
+  // An output isn't taken as whole until the caller says so.
+  claim @olds.has_ended == (old @olds.has_ended or (is_last and side is :old_version))
+  claim @news.has_ended == (old @news.has_ended or (is_last and side is :new_version))
+
   // It never stalls: it's either finished, or waiting for a version that has more to give.
   claim @is_finished() or @needs(:old_version) or @needs(:new_version)
 
