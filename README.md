@@ -64,22 +64,43 @@ took 3 s and 13 MB when they all matched, and 16 s and 200 MB when they all chan
 have nothing to do with each other are slower, at about 10,000 records a second.
 
 ## What's proved
-- Each record that reaches the comparison is counted once, as matched, changed or on one side only,
-  and each changed pair is counted in one kind or among the other kinds. Splitting the output into
-  records, and printing the counts, are only tested.
-- A comparison gives exit code 0 only if both versions are recorded as having exited with 0, and no
-  record was counted as changed or on one side only. An exit is recorded as 0 only if the system
+The proofs begin with the records that reach the comparison, and end with the counts and the exit
+code. They hold for any lookahead and any order of arrival. Two records *match* if, ignored fields
+aside, they have the same fields, and each new value is within its field's tolerance of the old one.
+
+- **Every record is counted once.** The two outputs can be lined up, in order, to give exactly the
+  counts: each matched pair does match, each changed pair doesn't, and the rest are on one side
+  only. Each changed pair is counted in one kind or among the other kinds.
+- **One missing record is the only difference.** If the outputs match but for one record, in either
+  version, then that version has 1 record of its own and all the rest are matched. With any second
+  difference, the quality of the alignment is only tested.
+- **Exit code 0 means that the outputs match record for record,** under the tolerances on the
+  command line, that the headers agree, and that both versions are recorded as having exited with 0.
+  The verdict is "equivalent" whenever all that is so. An exit is recorded as 0 only if the system
   reported 0 and all of the output was read.
-- Comparing two records overlooks no field: if it finds no change, each field is ignored, or is in
-  both with values that its tolerance accepts. With no tolerance, only equal values are accepted.
-- If the records in sight are the same but for one that's missing at the front, that step of the
-  alignment sets one record aside and pairs none. That the rest of the run then matches is tested.
+- **A field gets the rules that were declared for it, and no others.** `*` only covers fields that
+  aren't keys and have no rule of their own.
+- **A tolerance accepts what's within it, and nothing else.** Unless the field is ignored, the values
+  have the same type, and either they're equal once `case` and `space` are applied, or they're
+  numbers within a declared limit, by exact arithmetic. Reading a number from its text, folding case
+  and finding whitespace are only tested.
+- The comparison is always either finished, or waiting for a version whose output hasn't ended.
+
+The proofs are about runs that finish. That a run ends, and doesn't panic, isn't proved. They assume
+the claims of Stet's libraries, and that reading a number and applying `case` and `space` return.
+
+## What's checked at run time
+- The search for an alignment only proposes pairs. If they were out of order or out of range, the
+  program would panic, and give no verdict.
 
 ## What's only tested
+- Splitting each output into records and fields, passing them all to the comparison, and printing
+  the report with its examples, its names for the kinds and its count of matches "within tolerance".
 - Finding the place again after long gaps, scattered omissions and changes to every record. This is
   a best effort: in very repetitive data, several alignments can be equally right.
-- That timing doesn't change the counts, the arithmetic of tolerances, and the names of the kinds.
-- On real processes: that both get the same input, that one can finish before the other reads
-  anything, and that no process or file is left behind.
+- That timing doesn't change the counts where there are several differences, that only records with
+  the same key are paired, and which options are refused.
+- On real processes: that both get the same input, that either can finish before the other reads
+  anything, that a signal gives no verdict, and that no process or file is left behind.
 
 NOTES.md has the finer rules.
