@@ -98,8 +98,9 @@ the claims of Stet's libraries, and that reading a number and applying `case` an
   the report with its examples, its names for the kinds and its count of matches "within tolerance".
 - Finding the place again after long gaps, scattered omissions and changes to every record. This is
   a best effort: in very repetitive data, several alignments can be equally right.
-- That timing doesn't change the counts where there are several differences, that only records with
-  the same key are paired, and which options are refused.
+- That timing doesn't change the counts, beyond the cases that are proved above.
+- When two headers agree, that only records with the same key are paired, and which options are
+  refused.
 - On real processes: that both get the same input, that either can finish before the other reads
   anything, that a signal gives no verdict, and that no process or file is left behind.
 
