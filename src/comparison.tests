@@ -241,3 +241,10 @@ test "a gap that's too long to see across is reported" {
   expect compare(olds, without(news, 10, 300), lookahead: 100).first_guess == (11, 11)
   expect compare(olds, without(news, 10, 300), lookahead: 300).first_guess is none
 }
+
+test "ids that are too long for a float are still told apart under a numeric tolerance" {
+  olds = List.filled_by(2000, n => "id={1_800_000_000_000_000_000 + n};state=ok")
+  gap = each(1, 400)
+  expect counts(olds, without(without(olds, 1500), 10, gap), ["*=0.01"], 500)
+    == Counts { matched: 1999 - gap, old_only: gap + 1 }
+}
