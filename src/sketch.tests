@@ -32,3 +32,40 @@ test "a sketch agrees with the records on what matches" {
   expect (gain(was, now, rules) == match_gain)
     == changes.is_match(record(was), record(now), declared(rules))
 }
+
+type Step = Int where -3 <= it <= 3
+type Zeros = Int where 0 <= it <= 25
+
+table Scale | text: Str {
+  plain     | ""
+  cents     | "e-2"
+  fraction  | "e-20"
+  tiny      | "e-400"
+  huge      | "e400"
+  too_huge  | "e5001"
+}
+
+// Numbers that differ only in their last digit, however many come before it.
+fn near_number(zeros: Zeros, step: Step, scale: Scale) -> Text {
+  "x=1{"0".repeat(zeros)}{5 + step}{scale.text}"
+}
+
+test "a sketch agrees with the records on numbers of any length and size" (
+  zeros: Zeros,
+  steps: (Step, Step),
+  scale: Scale,
+) {
+  rules = [each("x=0", "x=1", "x=0.01", "x=2e-20", "x=1e-18%", "x=10%")]
+  (was, now) = (near_number(zeros, steps.0, scale), near_number(zeros, steps.1, scale))
+  expect (gain(was, now, rules) == match_gain)
+    == changes.is_match(record(was), record(now), declared(rules))
+}
+
+// Otherwise they couldn't be recognized across a long gap.
+test "numbers that are far beyond their tolerance of each other have nothing in common" (
+  zeros: Zeros,
+  scale: Scale,
+) {
+  (was, now) = (near_number(zeros, -3, scale), near_number(zeros, 3, scale))
+  expect gain("{was};a=1", "{now};b=1", ["x=0"]) == 0
+}
