@@ -1,6 +1,8 @@
 import ./samples { declared, record }
 
-fn sketches(texts: [Text]) -> List<Sketch> { texts.map(text => Sketch(record(text), declared([]))) }
+const exactly = declared([])
+
+fn sketches(texts: [Text]) -> List<Sketch> { texts.map(text => Sketch(record(text), exactly)) }
 
 fn pairs_of(olds: [Sketch], news: [Sketch]) -> List<(Int, Int)> {
   var pairs = List<Pair>()

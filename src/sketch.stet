@@ -1,13 +1,16 @@
 // A summary of a record that's quick to compare with many others. Sketches only suggest which
 // records to pair. Whether a pair matches is decided from the records themselves.
+import decimal
 import splitmix
 import unicode
 import xxh
+import ./numbers { Number }
 import ./records { Record }
 import ./tolerances { Tolerance, Tolerances }
 
-// A number in a field that has a numeric tolerance, and how far another may be from it.
-type Measure { value: F64, margin: F64 }
+// A number in a field that has a numeric tolerance. The floats say about what it is, and about how
+// far another may be from it.
+type Measure { exact: Number, tolerance: read Tolerance, value: F64, margin: F64 }
 
 pub type Sketch {
   exact: u64 = 0,    // a hash of all that a matching record has to share
@@ -27,6 +30,8 @@ const max_changed_gain = 920
 const word_bytes = ascii_set_where(c => c is 'a'..='z' | '0'..='9')
 
 pub fn Sketch.new(record: Record, tolerances: Tolerances) -> Sketch {
+  from tolerances
+
   var sketch = Sketch {}
   for field in record.fields {
     tolerance = tolerances.for_field(field.name)
@@ -41,7 +46,7 @@ pub fn Sketch.new(record: Record, tolerances: Tolerances) -> Sketch {
     }
 
     if measure(text, tolerance) is some(number) {
-      sketch.add_measure(name, number)
+      sketch.add_measure(name, text, number)
     } else {
       sketch.add_text(name, text)
     }
@@ -57,17 +62,38 @@ pub fn Sketch.new(record: Record, tolerances: Tolerances) -> Sketch {
 pub fn combine(hash: u64, next: u64) -> u64 { splitmix.mix(hash +% splitmix.increment) ^ next }
 
 fn measure(text: Str, tolerance: Tolerance) -> Measure? {
+  from tolerance
+
   if not tolerance.is_numeric() { return none }
-  value = try text.to_float()
-  Measure { value, margin: tolerance.rough_margin(value) }
+  exact = try Number.read(text)
+  value = text.to_float() else F64.infinity()
+  Measure { exact, tolerance, value, margin: tolerance.rough_margin(value) }
+}
+
+// The most that the floats may be off by, near the edge of the margin.
+fn Measure.rounding(self) -> F64 { 4.0 * F64.epsilon() * (@value.abs() + @margin) + 1e-300 }
+
+// Exact arithmetic is slow, so it's only used where the floats leave a doubt.
+fn Measure.is_close(self, now: Measure) -> Bool {
+  excess = (@value - now.value).abs() - @margin
+  if @rounding() < excess.abs() < F64.infinity() { return excess < 0.0 }
+  @exact == now.exact or @tolerance.allows(@exact, now.exact)
 }
 
 // Numbers that are close have no hash in common. But on a grid that's coarser than their margin,
-// most of them fall in the same cell.
-fn Sketch.add_measure(edit self, name: u64, number: Measure) {
-  step = 8.0 * F64.from_bits(number.margin.bits() & 0x7ff0_0000_0000_0000)  // a power of two
-  cell = if step > 0.0 { (number.value / step).round() * step } else { number.value }
-  token = combine(name, (cell + 0.0).bits())  // Adding 0 turns -0 into 0.
+// most of them fall in the same cell. A margin that's too fine for floats gets a cell per number.
+fn Measure.cell(self, text: Str) -> u64 {
+  if @margin > @rounding() {
+    step = 8.0 * F64.from_bits(@margin.bits() & 0x7ff0_0000_0000_0000)  // a power of two
+    return ((@value / step).round() * step + 0.0).bits()                // Adding 0 turns -0 into 0.
+  }
+
+  (digits, exponent) = (decimal.split(text) else panic("it was read as a number")).significant()
+  xxh.xxh64(digits, u64.wrap(2 * exponent + Int(@exact.is_negative())))
+}
+
+fn Sketch.add_measure(edit self, name: u64, text: Str, take number: Measure) {
+  token = combine(name, number.cell(text))
   @tokens.push(token)
   @rough = combine(@rough, token)
   @measures.push(number)
@@ -89,8 +115,7 @@ fn Sketch.add_text(edit self, name: u64, text: Str) {
 pub fn Sketch.seems_to_match(self, now: Sketch) -> Bool {
   if @exact != now.exact or @measures.size != now.measures.size { return false }
   for at, number in @measures {
-    rounding = 4.0 * F64.epsilon() * (number.value.abs() + number.margin)
-    if (number.value - now.measures[at].value).abs() > number.margin + rounding { return false }
+    if not number.is_close(now.measures[at]) { return false }
   }
 
   true

@@ -248,6 +248,11 @@ fn Tolerance.are_close(self, old_text: Str, new_text: Str) -> Bool {
 
   was = Number.read(old_text) else return false
   now = Number.read(new_text) else return false
+  @allows(was, now)
+}
+
+// Whether the new number is within a declared limit of the old one.
+pub fn Tolerance.allows(self, was: Number, now: Number) -> Bool {
   (@absolute is some(limit) and now.is_within(limit.exact, of: was))
     or (@percent is some(percent) and now.is_within_percent(percent.exact, of: was))
 }
