@@ -248,3 +248,9 @@ test "ids that are too long for a float are still told apart under a numeric tol
   expect counts(olds, without(without(olds, 1500), 10, gap), ["*=0.01"], 500)
     == Counts { matched: 1999 - gap, old_only: gap + 1 }
 }
+
+test "it finds its place after a long gap, though all that follows is the same" {
+  (errors, oks) = (List.filled(500, copy "error"), List.filled(each(1000, 3000), copy "ok"))
+  expect counts(errors + oks, oks) == Counts { matched: oks.size, old_only: 500 }
+  expect counts(oks, errors + oks) == Counts { matched: oks.size, new_only: 500 }
+}
