@@ -254,3 +254,19 @@ test "it finds its place after a long gap, though all that follows is the same" 
   expect counts(errors + oks, oks) == Counts { matched: oks.size, old_only: 500 }
   expect counts(oks, errors + oks) == Counts { matched: oks.size, new_only: 500 }
 }
+
+type Period = Int where 1 <= it <= 5
+
+test "a missing run is the only difference, however repetitive the data around it" (
+  periods: (Period, Period, Period),
+  sizes: (u8, u8, u8),
+  lookahead_is_short: Bool,
+) {
+  before = List.filled_by(sizes.0, n => "kept {n % periods.0}")
+  gap = List.filled_by(sizes.1, n => "dropped {n % periods.1}")
+  after = List.filled_by(4 * Int(sizes.2), n => "kept {n % periods.2}")
+  lookahead = if lookahead_is_short { 256 } else { 1000 }
+  (all, rest) = (before + gap + after, before + after)
+  expect counts(all, rest, [], lookahead) == Counts { matched: rest.size, old_only: gap.size }
+  expect counts(rest, all, [], lookahead) == Counts { matched: rest.size, new_only: gap.size }
+}
