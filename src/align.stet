@@ -79,8 +79,18 @@ fn is_one_extra(longer: Window, shorter: Window, is_match: fn(Record, Record) ->
 fn search(olds: Window, news: Window, tolerances: Tolerances) -> Plan {
   old_sketches = olds.records.map(record => Sketch(record, tolerances))
   new_sketches = news.records.map(record => Sketch(record, tolerances))
-  found = anchors.find(old_sketches, new_sketches)
-  pairs = best_pairs(old_sketches, new_sketches, found)
+
+  // Once both ends are in sight, the matches that lead up to them are settled first.
+  whole = Pair { old_at: old_sketches.size, new_at: new_sketches.size }
+  end = if olds.is_last and news.is_last {
+    start_of_matches(old_sketches, new_sketches, Pair { old_at: 0, new_at: 0 }, whole)
+  } else {
+    whole
+  }
+
+  found = anchors.find(old_sketches[..end.old_at], new_sketches[..end.new_at])
+  var pairs = best_pairs(old_sketches[..end.old_at], new_sketches[..end.new_at], found)
+  add_run(edit pairs, end, whole.old_at - end.old_at)
   matches = pairs.count(pair => old_sketches[pair.old_at].seems_to_match(new_sketches[pair.new_at]))
   var settled = settle(pairs, olds, news)
   settled.is_guess = not (olds.is_last and news.is_last)
@@ -112,23 +122,32 @@ fn pairs_around(olds: [Sketch], news: [Sketch], found: [Pair]) -> List<Pair> {
   var pairs = List<Pair>(), start = Pair { old_at: 0, new_at: 0 }
   for anchor in found {
     // Matches that lead up to an anchor belong with it, and not with the far side of a long gap.
-    var end = anchor
-    while end.old_at > start.old_at
-        and end.new_at > start.new_at
-        and olds[end.old_at - 1].seems_to_match(news[end.new_at - 1]) {
-      end = Pair { old_at: end.old_at - 1, new_at: end.new_at - 1 }
-    }
-
+    end = start_of_matches(olds, news, start, anchor)
     nearby.add_pairs(edit pairs, olds, news, start, end)
-    for step in 0..=anchor.old_at - end.old_at {
-      pairs.push(Pair { old_at: end.old_at + step, new_at: end.new_at + step })
-    }
-
+    add_run(edit pairs, end, anchor.old_at - end.old_at + 1)
     start = Pair { old_at: anchor.old_at + 1, new_at: anchor.new_at + 1 }
   }
 
   nearby.add_pairs(edit pairs, olds, news, start, Pair { old_at: olds.size, new_at: news.size })
   pairs
+}
+
+// Goes back from `end` for as long as the records before it match, but not past `start`.
+fn start_of_matches(olds: [Sketch], news: [Sketch], start: Pair, end: Pair) -> Pair {
+  var at = end
+  while at.old_at > start.old_at
+      and at.new_at > start.new_at
+      and olds[at.old_at - 1].seems_to_match(news[at.new_at - 1]) {
+    at = Pair { old_at: at.old_at - 1, new_at: at.new_at - 1 }
+  }
+
+  at
+}
+
+fn add_run(edit pairs: List<Pair>, first: Pair, count: Size) {
+  for step in 0..count {
+    pairs.push(Pair { old_at: first.old_at + step, new_at: first.new_at + step })
+  }
 }
 
 // A record near the end of a window may have its partner just out of sight. So a plan stops as soon
