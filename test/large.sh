@@ -38,3 +38,11 @@ expect_one_extra() {
 
 expect_one_extra old cat 'sed 1d'
 expect_one_extra new 'sed 1d' cat
+
+# The new version forgot its line feeds. This takes about a second.
+seq -f 'word%.0f' 400000 > words
+code=0
+timeout -s KILL 30 "$PROGRAM" --old cat --new 'tr "\n" " "' --lookahead 200000 words > out \
+  || code=$?
+[ "$code" = 1 ] || { echo "one long line against many short ones ended with $code"; exit 1; }
+grep -qF '399,999  only in old' out
