@@ -1,5 +1,6 @@
 // A summary of a record that's quick to compare with many others. Sketches only suggest which
 // records to pair. Whether a pair matches is decided from the records themselves.
+import cost
 import decimal
 import splitmix
 import unicode
@@ -138,6 +139,9 @@ pub fn Sketch.gain(self, now: Sketch) -> Int {
 }
 
 fn count_common(a: [u64], b: [u64]) -> Int {
+  // A huge record is tried against many small ones, so its size mustn't add to the cost.
+  claim cost.steps() <= 1000 * (min(a.size, b.size) + 1)
+
   var i = 0, j = 0, common = 0
   while i < a.size and j < b.size {
     (x, y) = (a[i], b[j])
