@@ -142,8 +142,15 @@ fn count_common(a: [u64], b: [u64]) -> Int {
   // A huge record is tried against many small ones, so its size mustn't add to the cost.
   claim cost.steps() <= 1000 * (min(a.size, b.size) + 1)
 
+  (fewer, more) = if a.size <= b.size { (a, b) } else { (b, a) }
+  if more.size > 16 * fewer.size {
+    return fewer.count(token => more.get(more.partition_point(other => other < token)) == token)
+  }
+
   var i = 0, j = 0, common = 0
   while i < a.size and j < b.size {
+    invariant cost.steps() <= i + j
+
     (x, y) = (a[i], b[j])
     common += Int(x == y)
     i += Int(x <= y)

@@ -69,3 +69,10 @@ test "numbers that are far beyond their tolerance of each other have nothing in 
   (was, now) = (near_number(zeros, -3, scale), near_number(zeros, 3, scale))
   expect gain("{was};a=1", "{now};b=1", ["x=0"]) == 0
 }
+
+test "tokens in common are counted, however unlike the lists' sizes" (few: Set<u8>, step: u8) {
+  a = few.keys().sorted().first_items(each(2, 256)).map(n => u64(n))
+  b = List.filled_by(256, n => u64(n)).filter(n => Int(n) % (Int(step) % 5 + 1) == 0)
+  expected = a.count(n => b.has(n))
+  expect count_common(a, b) == expected and count_common(b, a) == expected
+}
