@@ -177,3 +177,11 @@ test "mistakes on the command line exit with 2" {
     }
   })
 }
+
+test "leaving out a row with an unclosed quote is the only difference" {
+  rest = each("3,z\n4,w\n", "3,z\n4,\"w,1\"\n")
+  with_versions(prints("a,b\n1,x\n2,\"y\n{rest}"), prints("a,b\n1,x\n{rest}"), () => {
+    expect run_command("{both} -f csv").stdout
+      .contains("  3  matched\n  0  changed\n  1  only in old\n  0  only in new\n")
+  })
+}
