@@ -82,3 +82,25 @@ test "the records hold all of the output, however it's cut" (format: Format, pie
   expect found.map(record => record.text + "\n").join("") == output
   expect decode(format, output.bytes.chunks(1).list(), has_header: false) == found
 }
+
+table Row   | text: Str      | is_valid: Bool {
+  plain     | "a,b"          | true
+  blank     | ""             | true
+  quoted    | `"a""b",c`     | true
+  two_lines | "\"a\n\nb\",c" | true
+  unclosed  | `a,"b`         | false
+  bare      | `5" a,b`       | false
+  trailing  | `"a"b,c`       | false
+}
+
+test "a malformed CSV row has no effect on the rows after it" (bad: Row, later: List<Row>) {
+  rows = [bad] + later.filter(row => row.is_valid)
+  found = decode(:csv, [rows.map(row => "{row.text}\n").join("")], has_header: false)
+  expect found.map(record => record.text) == rows.map(row => copy row.text)
+
+  var line = 1
+  for at, row in rows {
+    expect found[at].line == line and found[at].has_field(unparsed) == not row.is_valid
+    line += 1 + row.text.count("\n")
+  }
+}
