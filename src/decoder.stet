@@ -10,65 +10,88 @@ pub type Format = lines | csv | tsv | jsonl
 
 pub data Layout { format: Format = :lines, has_header: Bool = true }
 
+// An unclosed quote can hold back any number of rows, so they're handed over a few at a time.
+const max_batch = 1024
+
+const byte_order_mark = "\u{feff}"
+
 pub type Decoder {
   layout: Layout,
+  unread: List<u8> = [],
   lines: streams.LineReader,
   rows: csv.LineReader,
-  first_line: Int = 1,  // of the current record, since a CSV row may take several
+  pub readonly has_ended: Bool = false,
   pub readonly header: List<Text>? = none,
 }
 
 pub fn Decoder.new(layout: Layout) -> Decoder {
   var rows = csv.line_reader(',')
   rows.max_row_bytes = system.no_limit
+  rows.reread_after_error = true  // A stray quote then spoils only its own line.
   Decoder { layout, lines: streams.LineReader.new(system.no_limit), rows }
 }
 
-// Returns the records that this chunk completes.
-pub fn Decoder.add(edit self, take chunk: List<u8>) -> List<Record> { @read_lines(chunk, false) }
+pub fn Decoder.add(edit self, take chunk: List<u8>) { @unread.append(chunk) }
 
-// Returns the last record, if the output ended in the middle of it.
-pub fn Decoder.end(edit self) -> List<Record> {
-  var found = @read_lines([], true)
-  if @rows.end() is :invalid(_) { found.push(Record.whole(@first_line, @row_text(), unparsed)) }
-  found
-}
+pub fn Decoder.end(edit self) { @has_ended = true }
 
-fn Decoder.read_lines(edit self, take chunk: List<u8>, is_last: Bool) -> List<Record> {
+// Returns some of the records that are complete, and is only empty if there are none.
+pub fn Decoder.next_records(edit self) -> List<Record> {
   var found = List<Record>()
-  while @lines.next_from_buffer(edit chunk, is_last) catch _ { panic("lines have no limit") } {
-    if not @rows.is_mid_row() { @first_line = @lines.number }
+  while found.size < max_batch {
+    next = if @rows.reread_next() is some(step) {
+      @read_csv(step)
+    } else if @next_line() {
+      // This conversion is one to one, so bytes that aren't UTF-8 are still compared exactly.
+      @read_line(system.decode_file_name(@lines.line_with_ending()))
+    } else if @has_ended and @rows.is_mid_row() {
+      @read_csv(@rows.end())
+    } else {
+      break
+    }
 
-    // This conversion is one to one, so bytes that aren't UTF-8 are still compared exactly.
-    line = system.decode_file_name(@lines.line_with_ending())
-    if @read_line(line) is some(record) { found.push(record) }
+    if next is some(record) { found.push(record) }
   }
 
   found
 }
 
+fn Decoder.next_line(edit self) -> Bool {
+  @lines.next_from_buffer(edit @unread, @has_ended) catch _ { panic("lines have no limit") }
+}
+
 fn Decoder.read_line(edit self, line: Str) -> Record? {
-  text = line.trim_suffix("\n")
+  (number, text) = (@lines.number, line.trim_suffix("\n"))
   match @layout.format {
-    :lines => Record.whole(@first_line, text, "line")
+    :lines => Record.whole(number, text, "line")
     :jsonl => match json_fields.fields_of(text) {
-      some(fields) => Record.new(@first_line, text, fields)
-      none => Record.whole(@first_line, text, unparsed)
+      some(fields) => Record.new(number, text, fields)
+      none => Record.whole(number, text, unparsed)
     }
-    :tsv => @read_row(text, text.trim_suffix("\r").split('\t').map(cell => copy cell))
-    :csv => match @rows.add_line(line) {
-      :row => @read_row(@row_text(), @rows.row)
-      :invalid(_) => Record.whole(@first_line, @row_text(), unparsed)
-      // The CSV reader passes over a blank line, which is a row with one empty cell.
-      :need_input => if @rows.is_mid_row() { none } else { @read_row(text, [""]) }
-    }
+    :tsv => @read_row(number, text, text.trim_suffix("\r").split('\t').map(cell => copy cell))
+    :csv => @read_csv(@rows.add_line(line))
+  }
+}
+
+fn Decoder.read_csv(edit self, step: csv.LineResult) -> Record? {
+  match step {
+    :row => @read_row(@rows.line, @row_text(), @rows.row)
+    :invalid(_) => Record.whole(@rows.line, @row_text(), unparsed)
+    // The CSV reader passes over a blank line, which is a row with one empty cell.
+    :need_input => if @is_row_blank() { @read_row(@rows.line, @row_text(), [""]) } else { none }
   }
 }
 
 fn Decoder.row_text(self) -> Text { @rows.raw_lines().utf8_lossy().trim_suffix("\n") }
 
-fn Decoder.read_row(edit self, take text: Text, take cells: List<Text>) -> Record? {
-  if @layout.has_header and @first_line == 1 {
+fn Decoder.is_row_blank(self) -> Bool {
+  raw = @rows.raw_lines()
+  content = raw.strip_prefix(byte_order_mark) else raw
+  content == "" or content == "\n" or content == "\r\n"
+}
+
+fn Decoder.read_row(edit self, line: Int, take text: Text, take cells: List<Text>) -> Record? {
+  if @layout.has_header and line == 1 {
     @header = cells
     return none
   }
@@ -78,7 +101,7 @@ fn Decoder.read_row(edit self, take text: Text, take cells: List<Text>) -> Recor
     fields.push(Field { name: @column_name(fields.size), value: Value { text: cell } })
   }
 
-  Record.new(@first_line, text, fields)
+  Record.new(line, text, fields)
 }
 
 // A column that the header doesn't name goes by its number.

@@ -1,7 +1,21 @@
 fn decode(format: Format, chunks: [[u8]], has_header: Bool = true) -> List<Record> {
   var decoder = Decoder.new(Layout { format, has_header }), found = List<Record>()
-  for chunk in chunks { found.append(decoder.add(chunk)) }
-  found + decoder.end()
+  for chunk in chunks {
+    decoder.add(chunk)
+    drain(edit decoder, edit found)
+  }
+
+  decoder.end()
+  drain(edit decoder, edit found)
+  found
+}
+
+fn drain(edit decoder: Decoder, edit found: List<Record>) {
+  loop {
+    batch = decoder.next_records()
+    if batch.is_empty() { return }
+    found.append(batch)
+  }
 }
 
 // Shows each record as its line number and its fields.
@@ -30,7 +44,7 @@ test "a CSV row may take several lines, or be blank" {
 
 test "a malformed CSV row is still a record" {
   expect shown(:csv, "a,b\n5\" nail,1\nx,2\n\"cut,\nshort")
-    == ["2: (unparsed)=5\" nail,1", "3: a=x b=2", "4: (unparsed)=\"cut,\nshort"]
+    == ["2: (unparsed)=5\" nail,1", "3: a=x b=2", "4: (unparsed)=\"cut,", "5: a=short"]
 }
 
 test "a line that isn't JSON is still a record" {
@@ -103,4 +117,13 @@ test "a malformed CSV row has no effect on the rows after it" (bad: Row, later: 
     expect found[at].line == line and found[at].has_field(unparsed) == not row.is_valid
     line += 1 + row.text.count("\n")
   }
+}
+
+test "rows that were held back by an unclosed quote all come out, a batch at a time" {
+  output = each("", "\"\n") + "1\n".repeat(3 * max_batch)
+  var decoder = Decoder.new(Layout { format: :csv, has_header: false })
+  decoder.add(output.bytes)
+  decoder.end()
+  expect decoder.next_records().size == max_batch
+  expect decode(:csv, [output], has_header: false).size == output.count("\n")
 }

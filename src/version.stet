@@ -106,13 +106,18 @@ fn ending_of(run: exec.RunResult) -> Ending {
   }
 }
 
-// Passes on one chunk of output, or its end. Returns false if there's none, or it isn't needed yet.
+// Moves a little output on its way. Returns false if there's none, or it isn't needed yet.
 pub fn Version.pass_output(edit self, edit compared: Comparison) -> Bool {
   if not compared.needs(@side) { return false }
-  if @output.pop() is some(chunk) {
-    compared.add(@side, @decoder.add(chunk), is_last: false)
+  found = @decoder.next_records()
+  if not found.is_empty() {
+    compared.add(@side, found, is_last: false)
+  } else if @decoder.has_ended {
+    compared.add(@side, [], is_last: true)
+  } else if @output.pop() is some(chunk) {
+    @decoder.add(chunk)
   } else if @ending is not none {
-    compared.add(@side, @decoder.end(), is_last: true)
+    @decoder.end()
   } else {
     return false
   }
