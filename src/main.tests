@@ -185,3 +185,12 @@ test "leaving out a row with an unclosed quote is the only difference" {
       .contains("  3  matched\n  0  changed\n  1  only in old\n  0  only in new\n")
   })
 }
+
+test "* doesn't excuse a stricter column whose name is in an odd header" {
+  (format, header, old_row, new_row) =
+    each(("csv", "id,size 5\"", "1,a", "7,a"), ("tsv", "\u{feff}id\tsize", "1\ta", "7\ta"))
+  with_versions(prints("{header}\n{old_row}\n"), prints("{header}\n{new_row}\n"), () => {
+    strict = each("-t id=exact", "-k id")
+    expect run_command("{both} -f {format} -t *=ignore {strict}").exit_code == 1
+  })
+}
