@@ -127,3 +127,27 @@ test "rows that were held back by an unclosed quote all come out, a batch at a t
   expect decoder.next_records().size == max_batch
   expect decode(:csv, [output], has_header: false).size == output.count("\n")
 }
+
+table Column | text: Str {
+  plain      | "size"
+  empty      | ""
+  inches     | `size 5"`
+  unclosed   | `"size`
+  trailing   | `"size" cm`
+  broken     | "si\rze"
+}
+
+test "a cell never goes by any name but its column's" (others: List<Column>, position: u8) {
+  (format, separator) = each((Format.csv, ","), (:tsv, "\t"))
+  at = Int(position) % (others.size + 1)
+  var header = others.map(column => copy column.text), row = others.map(_ => copy "other")
+  header.insert(at, "id")
+  row.insert(at, "wanted")
+  output = "{each("", "\u{feff}")}{header.join(separator)}\n{row.join(separator)}\n"
+  record = try decode(format, [output]).last()
+
+  // Two stray quotes can make one cell of all that's between them.
+  if format is :csv and others.count(column => column.text.contains(`"`)) > 1 { return }
+  expect record.has_field(unparsed)
+    or record.fields.has(Field { name: "id", value: Value { text: "wanted" } })
+}
