@@ -96,6 +96,9 @@ fn Decoder.read_row(edit self, line: Int, take text: Text, take cells: List<Text
     return none
   }
 
+  // After a malformed header, there's no telling which tolerance is meant for which cell.
+  if @layout.has_header and @header is none { return Record.whole(line, text, unparsed) }
+
   var fields = List<Field>()
   for cell in take cells {
     fields.push(Field { name: @column_name(fields.size), value: Value { text: cell } })
@@ -106,5 +109,9 @@ fn Decoder.read_row(edit self, line: Int, take text: Text, take cells: List<Text
 
 // A column that the header doesn't name goes by its number.
 fn Decoder.column_name(self, index: Size) -> Text {
-  if @header is some(names) and index < names.size { names[index] } else { "{index + 1}" }
+  if @header is some(names) and index < names.size {
+    names[index].trim_prefix(byte_order_mark)
+  } else {
+    "{index + 1}"
+  }
 }
