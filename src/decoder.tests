@@ -151,3 +151,8 @@ test "a cell never goes by any name but its column's" (others: List<Column>, pos
   expect record.has_field(unparsed)
     or record.fields.has(Field { name: "id", value: Value { text: "wanted" } })
 }
+
+test "a blank line in JSON and a malformed CSV row are the same with either line ending" {
+  expect is_same(:jsonl, "1\r\n\r\n", "1\n\n")
+  expect is_same(:csv, "5\" nail,1\r\n", "5\" nail,1\n")
+}
