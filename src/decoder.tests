@@ -156,3 +156,10 @@ test "a blank line in JSON and a malformed CSV row are the same with either line
   expect is_same(:jsonl, "1\r\n\r\n", "1\n\n")
   expect is_same(:csv, "5\" nail,1\r\n", "5\" nail,1\n")
 }
+
+test "line endings and a byte-order mark make no difference to any record" (rows: List<Row>) {
+  format = each(Format.csv, :tsv, :jsonl)
+  lines = rows.filter(row => row is not :two_lines).map(row => row.text) + ["1"]
+  mark = if format is :tsv { "" } else { each("", "\u{feff}") }
+  expect is_same(format, mark + lines.join("\r\n"), lines.join("\n"))
+}
