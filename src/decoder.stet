@@ -66,7 +66,7 @@ fn Decoder.read_line(edit self, line: Str) -> Record? {
     :lines => Record.whole(number, text, "line")
     :jsonl => match json_fields.fields_of(text) {
       some(fields) => Record.new(number, text, fields)
-      none => Record.whole(number, text, unparsed)
+      none => malformed(number, text)
     }
     :tsv => @read_row(number, text, text.trim_suffix("\r").split('\t').map(cell => copy cell))
     :csv => @read_csv(@rows.add_line(line))
@@ -76,10 +76,17 @@ fn Decoder.read_line(edit self, line: Str) -> Record? {
 fn Decoder.read_csv(edit self, step: csv.LineResult) -> Record? {
   match step {
     :row => @read_row(@rows.line, @row_text(), @rows.row)
-    :invalid(_) => Record.whole(@rows.line, @row_text(), unparsed)
+    :invalid(_) => malformed(@rows.line, @row_text())
     // The CSV reader passes over a blank line, which is a row with one empty cell.
     :need_input => if @is_row_blank() { @read_row(@rows.line, @row_text(), [""]) } else { none }
   }
+}
+
+// As in any other record, the line ending and a byte-order mark aren't compared.
+fn malformed(line: Int, text: Str) -> Record {
+  content = if line == 1 { text.trim_prefix(byte_order_mark) } else { text }
+  value = Value { text: content.trim_suffix("\r") }
+  Record.new(line, text, [Field { name: unparsed, value }])
 }
 
 fn Decoder.row_text(self) -> Text { @rows.raw_lines().utf8_lossy().trim_suffix("\n") }
@@ -97,7 +104,7 @@ fn Decoder.read_row(edit self, line: Int, take text: Text, take cells: List<Text
   }
 
   // After a malformed header, there's no telling which tolerance is meant for which cell.
-  if @layout.has_header and @header is none { return Record.whole(line, text, unparsed) }
+  if @layout.has_header and @header is none { return malformed(line, text) }
 
   var fields = List<Field>()
   for cell in take cells {
