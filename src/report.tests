@@ -72,3 +72,7 @@ test "an example shows the difference, even if it's invisible or deep in a long 
   text = outcome(["{padding}old{padding}"], ["{padding}new{padding}"]).text(1)
   expect text.contains("éoldé") and text.contains("énewé") and text.size < 600
 }
+
+test "an example tells a tab from a backslash and a t" {
+  expect outcome(["a\tb"], [`a\tb`]).text(1).contains(`line: "a\tb" -> "a\\tb"`)
+}
