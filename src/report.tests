@@ -76,3 +76,16 @@ test "an example shows the difference, even if it's invisible or deep in a long 
 test "an example tells a tab from a backslash and a t" {
   expect outcome(["a\tb"], [`a\tb`]).text(1).contains(`line: "a\tb" -> "a\\tb"`)
 }
+
+test "two different values are never shown alike" {
+  pieces = ["", `\`, "\t", "t", "\n", "n", "\u{a0}", `u{a0}`, "\u{10fee9}", "xe9"]
+  var shown = Map<Text, Text>()
+  for first in pieces {
+    for second in pieces {
+      for third in pieces {
+        text = "{first}{second}{third}"
+        expect shown.get_or_insert(value_text(Value { text }, 0), text) == text
+      }
+    }
+  }
+}
