@@ -219,7 +219,9 @@ const raw_byte_base = 0x10fe00
 fn escaped(text: Str) -> Text {
   var out = ""
   for c in text.chars {
-    if c is '\n' | '\r' | '\t' {
+    if c == '\\' {
+      out.add(`\\`)
+    } else if c is '\n' | '\r' | '\t' {
       out.add(if c == '\n' { "\\n" } else if c == '\r' { "\\r" } else { "\\t" })
     } else if 0x80 <= Int(c) - raw_byte_base <= 0xff {
       out.add("\\x{(Int(c) - raw_byte_base).hex(2)}")
