@@ -194,3 +194,9 @@ test "* doesn't excuse a stricter column whose name is in an odd header" {
     expect run_command("{both} -f {format} -t *=ignore {strict}").exit_code == 1
   })
 }
+
+test "an example gives the position in an array whose name has brackets" {
+  with_versions(prints(`{"ids[]": [1, 2]}`), prints(`{"ids[]": [1, 3]}`), () => {
+    expect run_command("{both} -f jsonl").stdout.contains(`["ids[]"][1]: 2 -> 3`)
+  })
+}
