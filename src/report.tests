@@ -1,3 +1,4 @@
+import ./json_fields
 import ./samples { declared, record }
 
 const normal = Run { ending: :exited(0) }
@@ -88,4 +89,23 @@ test "two different values are never shown alike" {
       }
     }
   }
+}
+
+// Each step down into a JSON value, with the text around what's below it, and how it's shown.
+table Step  | opening: Str | closing: Str | shown: Str {
+  item      | "[0, "       | "]"          | "[1]"
+  plain     | `{"a": `     | "}"          | ".a"
+  brackets  | `{"b[]": `   | "}"          | `["b[]"]`
+  quote     | `{"\"[]": `  | "}"          | `["\\"[]"]`
+  backslash | `{"[]\\": `  | "}"          | `["[]\\\\"]`
+}
+
+test "an example names the very place that changed" (steps: List<Step>) {
+  path = [Step.item] + steps.first_items(8)
+  opening = path.map(step => step.opening).join("")
+  closing = path.reversed().map(step => step.closing).join("")
+  was = Record.new(1, "", try json_fields.fields_of("{opening}1{closing}"))
+  now = Record.new(1, "", try json_fields.fields_of("{opening}2{closing}"))
+  expect changes.between(was, now, declared([])).map(change_text)
+    == [path.map(step => step.shown).join("") + ": 1 -> 2"]
 }
