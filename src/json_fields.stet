@@ -64,3 +64,21 @@ fn member_name(parent: Str, name: Str) -> Text {
 
   if parent.is_empty() { name } else { "{parent}.{name}" }
 }
+
+// Puts a field's positions into its name, as in "items[2].price".
+pub fn place_of(name: Str, indexes: [Int]) -> Text {
+  var place = "", used = 0, previous = ' ', is_quoted = false, is_escaped = false
+  for c in name.chars {
+    if previous == '[' and c == ']' and not is_quoted and used < indexes.size {
+      place.add_int(indexes[used])
+      used += 1
+    }
+
+    if c == '"' and not is_escaped { is_quoted = not is_quoted }
+    is_escaped = c == '\\' and is_quoted and not is_escaped
+    previous = c
+    place.push_char(c)
+  }
+
+  place
+}

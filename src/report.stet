@@ -5,6 +5,7 @@ import unicode
 import unix
 import ./changes { Change }
 import ./comparison { Comparison }
+import ./json_fields
 import ./outputs
 import ./records { Record, Value }
 import ./tally { Counts, FieldChange, Tally }
@@ -178,11 +179,7 @@ fn one_sided_text(name: Str, count: Int, examples: [Record]) -> Text {
 fn change_name(part: FieldChange) -> Text { "{excerpt(part.field, 0)} {part.how.label}" }
 
 fn change_text(change: Change) -> Text {
-  var place = copy change.field
-  for index in change.indexes {
-    if place.cut_text("[]") is (before, some(after)) { place = "{before}[{index}]{after}" }
-  }
-
+  place = json_fields.place_of(change.field, change.indexes)
   focus = common_prefix(change.was?.text else "", change.now?.text else "")
   "{excerpt(place, 0)}: {value_text(change.was, focus)} -> {value_text(change.now, focus)}"
 }

@@ -1,4 +1,3 @@
-import ./json_fields
 import ./samples { declared, record }
 
 const normal = Run { ending: :exited(0) }
