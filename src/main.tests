@@ -200,3 +200,11 @@ test "an example gives the position in an array whose name has brackets" {
     expect run_command("{both} -f jsonl").stdout.contains(`["ids[]"][1]: 2 -> 3`)
   })
 }
+
+test "the help says how to write a tolerance" {
+  with_versions(prints(""), prints(""), () => {
+    help = run_command("--help").stdout
+    line = help.lines().first_where(each => each.contains("--tolerance")) else ""
+    expect ["0.5%", "case", "space", "ignore", "exact", "*"].all(word => line.contains(word))
+  })
+}
