@@ -208,3 +208,13 @@ test "the help says how to write a tolerance" {
     expect ["0.5%", "case", "space", "ignore", "exact", "*"].all(word => line.contains(word))
   })
 }
+
+test "the help describes every option" {
+  with_versions(prints(""), prints(""), () => {
+    for line in run_command("--help").stdout.lines() {
+      if not line.starts_with("  -") or line.contains("--help") { continue }
+      description = line.trim().cut_text("  ").1 else ""
+      expect not description.is_blank() and not description.trim().starts_with("(")
+    }
+  })
+}
