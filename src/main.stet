@@ -21,8 +21,8 @@ data Options {
   new_command: Text,        // the new version
   format: Format = :lines,  // how both versions write their records
   no_header: Bool,          // CSV or TSV output has no header, so fields go by number
-  // RULE is 0.01, 0.5%, case, space, ignore or exact; FIELD may be *
   key: List<Text>,          // only pair records that agree on this field
+  // RULE is 0.01, 0.5%, case, space, ignore or exact; FIELD may be *
   tolerance: List<(Text, Text)>,
   lookahead: Lookahead = 20_000,  // the longest run of added or missing records to see across
   timeout: Timeout?,              // stop a version that's still running after this long
