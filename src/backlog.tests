@@ -1,3 +1,5 @@
+import ./records { Field, Value }
+
 type Bulk = small | medium | large
 type Batch = Int where 1 <= it <= 40
 
@@ -37,4 +39,15 @@ test "a window is the same however early it's given" (runs: List<(Bulk, Batch)>,
       queue.end()
     }
   }
+}
+
+fn row_of(columns: Size, name_size: Size) -> Record {
+  fields = List.filled(columns, Field { name: "n".repeat(name_size), value: Value { text: "0" } })
+  Record.new(1, "0,".repeat(columns), fields)
+}
+
+test "a window holds fewer records if they have many fields" {
+  var queue = Backlog()
+  queue.add(List.filled(201, row_of(300, 20)))
+  expect (try queue.window(100)).records.size < 100
 }
