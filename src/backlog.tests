@@ -51,3 +51,20 @@ test "a window holds fewer records if they have many fields" {
   queue.add(List.filled(201, row_of(300, 20)))
   expect (try queue.window(100)).records.size < 100
 }
+
+type Columns = Int where 1 <= it <= 400
+
+test "a window's memory goes by the lookahead, whatever the records' shape" (
+  columns: Columns,
+  name_size: u8,
+) {
+  row = row_of(columns, name_size)
+  var queue = Backlog()
+  queue.add(List.filled(201, row))
+  held = (try queue.window(100)).records.size
+  row_bytes = columns * (100 + Int(name_size))
+  expect held == min_window_size or (held - 1) * row_bytes <= 200 * 8192
+
+  // Ordinary tables get all of the lookahead.
+  if columns <= 50 and name_size <= 30 { expect held == 200 }
+}
