@@ -10,9 +10,18 @@ pub type Lookahead = Int where 1 <= it <= 1_000_000_000
 const bytes_per_record = 1024
 const min_window_size = 64
 
+// About how much memory a field takes, apart from its name, its positions and its value.
+const bytes_per_field = 128
+
+// Short fields take far more memory than their text, so up to 8 bytes of that count as one.
+fn weight(record: Record) -> Int {
+  overhead = record.fields.sum(field => bytes_per_field + field.name.size + 8 * field.indexes.size)
+  max(record.text.size, overhead / 8)
+}
+
 pub type Backlog {
   records: List<Record> = [],
-  offsets: List<Size> = [],  // how many bytes of records came before each
+  offsets: List<Size> = [],  // the weight of the records that came before each
   next_offset: Size = 0,
   next: Size = 0,  // the records before this one have been counted
   pub readonly received: Int = 0,
@@ -48,7 +57,7 @@ pub fn Backlog.add(edit self, take arrived: List<Record>) {
 
   for record in arrived {
     @offsets.push(@next_offset)
-    @next_offset += record.text.size
+    @next_offset += weight(record)
   }
 
   @received += arrived.size

@@ -13,7 +13,7 @@ const records_by_bulk = [
 fn plain_window_size(records: [Record], lookahead: Lookahead) -> Int {
   var size = 0, bytes = 0
   while size < min(records.size, 2 * lookahead) and (size < 64 or bytes < 2 * lookahead * 1024) {
-    bytes += records[size].text.size
+    bytes += max(records[size].text.size, 16)  // The one field of a line counts for 16.
     size += 1
   }
 
