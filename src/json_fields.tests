@@ -35,3 +35,7 @@ test "JSON that can't be read exactly is refused" {
   expect fields_of(each("", `{"a": 1`, `{"a": 1, "a": 2}`, `"\ud800"`)) is none
   expect fields_of("[".repeat(5000) + "]".repeat(5000)) is none
 }
+
+test "a long name isn't repeated for each item of a long array" {
+  expect fields_of("\{\"{"k".repeat(4000)}\": [{"0,".repeat(4000)}0]}") is none
+}
