@@ -39,3 +39,20 @@ test "JSON that can't be read exactly is refused" {
 test "a long name isn't repeated for each item of a long array" {
   expect fields_of("\{\"{"k".repeat(4000)}\": [{"0,".repeat(4000)}0]}") is none
 }
+
+type Hundreds = Int where 0 <= it <= 30
+
+test "the names of a line's fields grow no faster than the line" (name: Hundreds, items: Hundreds) {
+  inner = if each(true, false) {
+    "[{"0,".repeat(100 * items)}0]"
+  } else {
+    "\{{List.filled_by(100 * items, n => "\"{n}\":0").join(",")}}"
+  }
+
+  text = "\{\"{"k".repeat(100 * name)}\":{inner}}"
+  if fields_of(text) is some(fields) {
+    expect fields.sum(field => field.name.size) <= (1 << 20) + 256 * text.size
+  } else {
+    expect name > 5 and items > 3  // Only a very long name that's repeated often is refused.
+  }
+}
