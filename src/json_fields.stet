@@ -2,13 +2,19 @@
 import json
 import ./records { Field, Value }
 
+// Each field has its whole path, so a long name above many values would take quadratic memory.
+const spare_name_bytes = 1 << 20
+const name_bytes_per_byte = 256
+
+type NamesTooLong {}
+
 // Returns none unless the text is JSON that can be read with nothing lost. The parser refuses a
 // repeated name, but it would read every half of a surrogate pair as the same character.
 pub fn fields_of(text: Str) -> List<Field>? {
   if json.has_lone_surrogate(text) or may_escape_raw_byte(text) { return none }
   document = json.parse_with(text, json.Options {}) catch _ { return none }
-  var fields = List<Field>()
-  add_fields(edit fields, document.root(), "", [])
+  var fields = List<Field>(), room = spare_name_bytes + name_bytes_per_byte * text.size
+  add_fields(edit fields, edit room, document.root(), "", []) catch _ { return none }
   fields
 }
 
@@ -19,7 +25,15 @@ fn may_escape_raw_byte(text: Str) -> Bool {
 }
 
 // The parser's limit on nesting bounds this recursion.
-fn add_fields(edit fields: List<Field>, node: json.Node, name: Str, indexes: [Int]) {
+fn add_fields(
+  edit fields: List<Field>,
+  edit room: Int,
+  node: json.Node,
+  name: Str,
+  indexes: [Int],
+) {
+  room -= name.size
+  if room < 0 { fail NamesTooLong {} }
   size_before = fields.size
   value = match node.value() {
     :text(text) => Value { text }
@@ -29,7 +43,7 @@ fn add_fields(edit fields: List<Field>, node: json.Node, name: Str, indexes: [In
     :list(items) => {
       var index = 0
       for item in items {
-        add_fields(edit fields, item, "{name}[]", indexes + [index])
+        add_fields(edit fields, edit room, item, "{name}[]", indexes + [index])
         index += 1
       }
 
@@ -38,7 +52,7 @@ fn add_fields(edit fields: List<Field>, node: json.Node, name: Str, indexes: [In
     }
     :object(members) => {
       for member in members {
-        add_fields(edit fields, member.value, member_name(name, member.name), indexes)
+        add_fields(edit fields, edit room, member.value, member_name(name, member.name), indexes)
       }
 
       if fields.size > size_before { return }
