@@ -88,6 +88,9 @@ fn compare(options: Options) -> u8 {
 }
 
 fn main() -> u8 {
+  // Apart from --help, exit code 0 only comes from the comparison.
+  claim if result == 0 { compare returned 0 or cli.report returned 0 }
+
   options = cli.read<Options>("oldnew") catch e { return cli.report(e) }
   (exit_code, received) = sockets.until_signal([:int, :term, :hup], 15s, () => compare(options))
   if received is some(signal) { Signals.exit_with_signal(signal) }

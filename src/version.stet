@@ -88,8 +88,10 @@ pub fn Version.add_output(edit self, take chunk: List<u8>) { @output.push(chunk)
 
 pub fn Version.add_errors(edit self, chunk: [u8]) { @errors.add(chunk) }
 
-pub fn Version.end(edit self, result: exec.RunResult) {
-  @ending = ending_of(result)
+pub fn Version.end(edit self, run: exec.RunResult) {
+  claim (@ending is some(:exited(0))) == (run.status is :exited(0) and run.complete)
+
+  @ending = ending_of(run)
   @stop_input()
 }
 
@@ -126,6 +128,8 @@ pub fn Version.pass_output(edit self, edit compared: Comparison) -> Bool {
 }
 
 pub fn Version.run(self) -> Run {
+  claim @ending == result.ending
+
   ending = @ending else panic("the comparison only finishes once both versions have ended")
   Run { ending, header: @decoder.header, errors: @errors.bytes() }
 }
