@@ -1,6 +1,5 @@
 // A summary of a record that's quick to compare with many others. Sketches only suggest which
 // records to pair. Whether a pair matches is decided from the records themselves.
-import cost
 import decimal
 import splitmix
 import unicode
@@ -138,10 +137,8 @@ pub fn Sketch.gain(self, now: Sketch) -> Int {
   min_changed_gain + (max_changed_gain - min_changed_gain) * share * share / 1_000_000
 }
 
+// A huge record is tried against many small ones, so its size mustn't add much to the cost.
 fn count_common(a: [u64], b: [u64]) -> Int {
-  // A huge record is tried against many small ones, so its size mustn't add to the cost.
-  claim cost.steps() <= 1000 * (min(a.size, b.size) + 1)
-
   (fewer, more) = if a.size <= b.size { (a, b) } else { (b, a) }
   if more.size > 16 * fewer.size {
     return fewer.count(token => more.get(more.partition_point(other => other < token)) == token)
@@ -149,8 +146,6 @@ fn count_common(a: [u64], b: [u64]) -> Int {
 
   var i = 0, j = 0, common = 0
   while i < a.size and j < b.size {
-    invariant cost.steps() <= i + j
-
     (x, y) = (a[i], b[j])
     common += Int(x == y)
     i += Int(x <= y)

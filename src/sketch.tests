@@ -76,3 +76,12 @@ test "tokens in common are counted, however unlike the lists' sizes" (few: Set<u
   expected = a.count(n => b.has(n))
   expect count_common(a, b) == expected and count_common(b, a) == expected
 }
+
+// If each call read all of the long list, this would run far over a test's time limit.
+test "a few tokens are quickly found among a great many, on either side" {
+  many = List.filled_by(1_000_000, n => u64(n))
+  for n in 0..100_000 {
+    few = [u64(n), u64(999_999 - n), 1 << 40]
+    expect count_common(few, many) == 2 and count_common(many, few) == 2
+  }
+}
