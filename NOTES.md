@@ -5,6 +5,21 @@
   order. A record that moved counts once as only in old and once as only in new. To compare without
   regard to order, end both commands with `| sort`.
 - **Is it abnormal to exit with 0 before the input has ended,** as `head` does? It's taken as normal.
+- **Should a failure in the middle of a command line count?** Only the last pipeline's status does,
+  as in bash, so `crash; cleanup` ends normally. Join the steps with `&&` to have them all count.
+- **Should a rule for a field that no record has rule out "equivalent"?** It only gets a warning. So
+  with `-t '*=ignore' -t pirce=exact`, a change of `price` still gives exit code 0.
+- **Should a JSON rule cover what's below its field?** It doesn't. `-t '*=ignore' -t tags=exact`
+  ignores `tags[]`, with no warning if some record has an empty `tags`. And `-t 'tags[]=ignore'`
+  still reports an array that became empty, unless `tags` is ignored too.
+- **Does repeating data need the best possible alignment?** With more than one record's difference
+  in a repeating pattern, it may settle a period or so out of step. That adds to both one-sided
+  counts, and can pair a leftover record as changed. The alternative is a full diff, which has to
+  see to the pattern's end, and so can't keep to the lookahead.
+- **Should the timeout leave out the time that the comparison takes?** It doesn't, so a quick version
+  can run out of time behind a slow comparison. The alternative is to put all output on disk first.
+- **Should an example be cut short?** It lists every change in its record, so a long JSON array
+  whose items shifted takes a line for each item.
 
 ## Rules that must always hold
 1. Every output record is counted once: as matched, as changed, or as found on one side only.
@@ -18,10 +33,16 @@
 ## Other rules
 - How a record is spelled isn't compared in CSV, TSV or JSON: quoting, escapes, the order of JSON
   members, and LF against CR LF. With `lines`, a CR is part of the line. No format minds a missing
-  last line feed, and CSV and JSON skip a byte-order mark.
+  last line feed, and CSV and JSON skip a byte-order mark. In TSV, one makes the headers differ, but
+  isn't part of the column's name.
 - A blank line is a record. So is one that doesn't fit the format, whose only field is `(unparsed)`.
-  That includes JSON that repeats a name, has half a surrogate pair, nests over 100 deep or escapes
-  one of the private characters U+10FE00 to U+10FEFF.
+  That includes JSON that repeats a name, has half a surrogate pair, nests over 100 deep, escapes
+  one of the private characters U+10FE00 to U+10FEFF, or has paths that add up to over 1 MiB plus
+  256 times its length.
+- A CSV quote that isn't properly closed spoils only its own line. The lines after it are held in
+  memory until the next quote, or the end of the output, shows that.
+- A malformed CSV header is an `(unparsed)` record, and so is every row after it. With `--no-header`,
+  such rows are split as usual.
 - If any field is a key or has a rule of its own, `*` doesn't cover `(unparsed)`, since such a record
   may hold that field.
 - A header isn't a record. But headers that differ, even in order, make the versions different.
@@ -34,12 +55,14 @@
   will do. A number of over 5,000 digits, or with an exponent beyond 5,000, is compared as text.
 - `space` ignores whitespace at the ends, and how much there is between words. `exact` cancels the
   earlier rules for its field, and a later absolute or relative limit replaces the earlier one.
+- A field whose name has `=` in it can't have a rule of its own.
 - A key may have `case` or `space`, but no other rule, and `*` doesn't cover it.
 - Without a key, two records can be a changed pair if some field shares a word, or each has only one
   field. Where a missing record and a changed one explain things equally well, it's taken as missing.
 - Where two values alternate, one missing record can be explained from either side. It's decided
   where the pattern ends, however far off that is. If neither side fits there, old has the extra one.
 - If records average over 1 KiB, the lookahead shrinks to about N KiB of them, but not below 32.
+  Each field counts for at least 16 bytes, so it also shrinks for tables of over about 50 columns.
 - After a gap longer than the lookahead, records may be paired wrongly. The report warns when it had
   little to go by.
 - Only the first 10,000 kinds are kept apart, and later ones count among the "other kinds". The list
@@ -48,4 +71,5 @@
   this program to read its output.
 - A version's processes get one second to end after its shell has. Its standard error isn't
   compared, and the end of it is shown if the version ended abnormally.
+- The report spells out invisible characters with a backslash, and doubles a real backslash.
 - SIGINT, SIGTERM and SIGHUP kill both versions, and no report is printed.

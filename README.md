@@ -59,9 +59,10 @@ writes records to standard output.
 | 3 | A version ended abnormally: a nonzero exit anywhere in its pipeline, a signal, the timeout, or a process left running |
 
 If one version runs far ahead, the backlog of input and output goes to nameless files in `$TMPDIR`.
-Memory depends on `--lookahead` and not on the input's size. Two million CSV rows of seven fields
-took 3 s and 13 MB when they all matched, and 16 s and 200 MB when they all changed. Outputs that
-have nothing to do with each other are slower, at about 10,000 records a second.
+Memory depends on `--lookahead` and on the largest record, and not on the input's size, except that
+an unclosed CSV quote holds all that follows it, up to the next quote. Two million CSV rows of seven
+fields took 3 s and 13 MB when they all matched, and 16 s and 200 MB when they all changed. Outputs
+that have nothing to do with each other are slower, at about 10,000 records a second.
 
 ## What's proved
 The proofs begin with the records that reach the comparison, and end with the counts and the exit
@@ -77,9 +78,10 @@ aside, they have the same fields, and each new value is within its field's toler
 - **Exit code 0 means that the outputs match record for record,** under the tolerances on the
   command line, that the headers agree, and that both versions are recorded as having exited with 0.
   The verdict is "equivalent" whenever all that is so. An exit is recorded as 0 only if the system
-  reported 0 and all of the output was read.
+  reported 0 and all of the output was read. Keeping track of which version an exit belongs to is
+  only tested. `--help` also exits with 0.
 - **A field gets the rules that were declared for it, and no others.** `*` only covers fields that
-  aren't keys and have no rule of their own.
+  aren't keys and have no rule of their own. Giving each field its name is only tested.
 - **A tolerance accepts what's within it, and nothing else.** Unless the field is ignored, the values
   have the same type, and either they're equal once `case` and `space` are applied, or they're
   numbers within a declared limit, by exact arithmetic. Reading a number from its text, folding case
@@ -97,7 +99,7 @@ the claims of Stet's libraries, and that reading a number and applying `case` an
 - Splitting each output into records and fields, passing them all to the comparison, and printing
   the report with its examples, its names for the kinds and its count of matches "within tolerance".
 - Finding the place again after long gaps, scattered omissions and changes to every record. This is
-  a best effort: in very repetitive data, several alignments can be equally right.
+  a best effort: in very repetitive data, it may miss the best alignment.
 - That timing doesn't change the counts, beyond the cases that are proved above.
 - When two headers agree, that only records with the same key are paired, and which options are
   refused.
