@@ -218,3 +218,29 @@ test "the help describes every option" {
     }
   })
 }
+
+test "a misspelled name doesn't let * excuse the field that was meant" {
+  (price, exit_code, headline, remark) = each(
+    (3, 2, "INCONCLUSIVE: a named field was never seen", " (1 within tolerance)"),
+    (2, 0, "EQUIVALENT", ""),
+  )
+  with_versions(prints("id,price\n1,2\n"), prints("id,price\n1,{price}\n"), () => {
+    expect run_command("{both} -f csv -t *=ignore -t pirce=exact") == CommandResult {
+      exit_code,
+      stdout: """
+        {headline}
+
+        old: 1 record, exited with 0
+        new: 1 record, exited with 0
+
+          1  matched{remark}
+          0  changed
+          0  only in old
+          0  only in new
+
+        Warning: no record has the field "pirce".
+
+        """,
+    }
+  })
+}
