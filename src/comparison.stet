@@ -60,6 +60,12 @@ pub spec fn Comparison.fits(self, likeness: Likeness) -> Bool {
   likeness.fits(@olds.output(), @news.output(), @tolerances)
 }
 
+// Whether any record of either version has had this field.
+pub spec fn Comparison.has_seen(self, name: Str) -> Bool {
+  (any record in @olds.history { record.has_field(name) })
+    or (any record in @news.history { record.has_field(name) })
+}
+
 spec fn Comparison.is_on_course(self, likeness: Likeness) -> Bool {
   counts = @tally.counts
   if counts.changed != 0 { return false }

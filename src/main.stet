@@ -54,6 +54,17 @@ fn compare(options: Options) -> u8 {
     }
   }
 
+  // If a named field was never seen, nothing that "*" excused leads to exit code 0.
+  claim if result == 0 and any rule in options.tolerance { rule.0 == "*" } {
+    any runner.run returned outcome {
+      outcome.needs_no_excuse() or every name: Text {
+        if tolerances.is_declared(name, options.tolerance, options.key) {
+          outcome.comparison.has_seen(name)
+        }
+      }
+    }
+  }
+
   declared = Tolerances.of(options.tolerance, options.key) catch e {
     return match e {
       UnknownRule(bad) =>

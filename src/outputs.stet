@@ -61,6 +61,11 @@ pub spec fn all_match(olds: [Record], news: [Record], tolerances: Tolerances) ->
   olds.size == news.size and every at in 0..olds.size { matches(olds[at], news[at], tolerances) }
 }
 
+// Whether the first `count` records match with no need of a tolerance.
+pub spec fn begin_the_same(olds: [Record], news: [Record], count: Int) -> Bool {
+  count <= min(olds.size, news.size) and every at in 0..count { olds[at].fields == news[at].fields }
+}
+
 // The two cases in which the alignment has to be exactly right.
 pub spec type Likeness =
   | all_match

@@ -28,6 +28,13 @@ pub spec fn Outcome.shows_equivalence(self) -> Bool {
     )
 }
 
+// Outputs that match have the very same fields, and "*" hides no difference between their headers.
+pub spec fn Outcome.needs_no_excuse(self) -> Bool {
+  (olds, news) = (@comparison.olds, @comparison.news)
+  outputs.begin_the_same(olds.history, news.history, olds.received)
+    and @columns_despite_wildcard(@old_run) == @columns_despite_wildcard(@new_run)
+}
+
 pub fn Outcome.verdict(self) -> Verdict {
   proved require @comparison.is_finished()
   claim (result is :equivalent) == @shows_equivalence()
@@ -46,6 +53,13 @@ fn Outcome.has_same_header(self) -> Bool {
 
 fn Outcome.compared_columns(self, run: Run) -> List<Text> {
   (run.header else []).filter(name => not @comparison.tolerances.for_field(name).is_ignored)
+}
+
+// Leaves out only the columns that are ignored by name.
+fn Outcome.columns_despite_wildcard(self, run: Run) -> List<Text> {
+  declared = @comparison.tolerances
+  named = declared.named_fields()
+  (run.header else []).filter(name => not (named.has(name) and declared.for_field(name).is_ignored))
 }
 
 pub fn Outcome.text(self, max_listed: Size) -> Text {

@@ -101,6 +101,11 @@ spec fn is_named(name: Str, rules: [(Text, Text)]) -> Bool {
   name != "*" and any rule in rules { rule.0 == name }
 }
 
+// Whether a rule or a key gives this name.
+pub spec fn is_declared(name: Str, rules: [(Text, Text)], keys: [Text]) -> Bool {
+  is_named(name, rules) or keys.has(name)
+}
+
 spec fn names_a_field(rules: [(Text, Text)], keys: [Text]) -> Bool {
   keys.size > 0 or any rule in rules { rule.0 != "*" }
 }
