@@ -7,8 +7,10 @@
 - **Is it abnormal to exit with 0 before the input has ended,** as `head` does? It's taken as normal.
 - **Should a failure in the middle of a command line count?** Only the last pipeline's status does,
   as in bash, so `crash; cleanup` ends normally. Join the steps with `&&` to have them all count.
-- **Should a rule for a field that no record has rule out "equivalent"?** It only gets a warning. So
-  with `-t '*=ignore' -t pirce=exact`, a change of `price` still gives exit code 0.
+- **Is a run inconclusive if `*` only excused a difference between the headers?** The ticket asks for
+  a pair that matched within tolerance, but also that nothing that `*` excused leads to exit code 0
+  when a named field was never seen. I followed the second, which is safer. So a column that moved
+  under `-t '*=ignore' -t pirce=exact` gives 2, though every record is the same.
 - **Should a JSON rule cover what's below its field?** It doesn't. `-t '*=ignore' -t tags=exact`
   ignores `tags[]`, with no warning if some record has an empty `tags`. And `-t 'tags[]=ignore'`
   still reports an array that became empty, unless `tags` is ignored too.
@@ -29,6 +31,7 @@
 5. Both versions get all of the same input, and neither has to wait for the other.
 6. The same two outputs give the same counts, however their timing falls.
 7. When the comparison ends, nothing that it started is still running, and no file is left behind.
+8. If a field that I named was never seen, nothing that `*` excused leads to exit code 0.
 
 ## Other rules
 - How a record is spelled isn't compared in CSV, TSV or JSON: quoting, escapes, the order of JSON

@@ -55,8 +55,13 @@ writes records to standard output.
 |-|-|
 | 0 | Equivalent |
 | 1 | Different |
-| 2 | They couldn't be compared: a bad option, unreadable input, or no room for a temporary file |
+| 2 | They couldn't be compared: a bad option, unreadable input, or no room for a temporary file. Or a named field was never seen, as below |
 | 3 | A version ended abnormally: a nonzero exit anywhere in its pipeline, a signal, the timeout, or a process left running |
+
+A rule or a key for a field that no record has gets a warning. It may be misspelled, which would leave
+the real field to `*`. So if there's a rule for `*` too, a run that would be equivalent is headed
+`INCONCLUSIVE: a named field was never seen` when any pair matched only within tolerance, or `*` hid
+a difference between the headers.
 
 If one version runs far ahead, the backlog of input and output goes to nameless files in `$TMPDIR`.
 Memory depends on `--lookahead` and on the largest record, and not on the input's size, except that
@@ -77,9 +82,12 @@ aside, they have the same fields, and each new value is within its field's toler
   difference, the quality of the alignment is only tested.
 - **Exit code 0 means that the outputs match record for record,** under the tolerances on the
   command line, that the headers agree, and that both versions are recorded as having exited with 0.
-  The verdict is "equivalent" whenever all that is so. An exit is recorded as 0 only if the system
-  reported 0 and all of the output was read. Keeping track of which version an exit belongs to is
-  only tested. `--help` also exits with 0.
+  The verdict is "equivalent" whenever all that is so, but for the next rule. An exit is recorded as
+  0 only if the system reported 0 and all of the output was read. Keeping track of which version an
+  exit belongs to is only tested. `--help` also exits with 0.
+- **If a named field was never seen, `*` passes no changed record.** With a rule for `*`, and a rule
+  or key for a field that no record has, exit code 0 means that each pair has the very same fields
+  and values. Telling whether `*` hid a difference between the headers is only tested.
 - **A field gets the rules that were declared for it, and no others.** `*` only covers fields that
   aren't keys and have no rule of their own. Giving each field its name is only tested.
 - **A tolerance accepts what's within it, and nothing else.** Unless the field is ignored, the values

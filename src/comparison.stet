@@ -56,6 +56,17 @@ pub type Comparison {
     if @fits(likeness) { @is_on_course(likeness) }
   }
 
+  // Where the outputs match, a pair is counted as within tolerance as soon as one needs it.
+  claim if @fits(:all_match) {
+    @tally.tolerated >= 0
+      and (@tally.tolerated == 0)
+        == outputs.begin_the_same(@olds.history, @news.history, @tally.counts.matched)
+  }
+
+  claim every name: Text {
+    @unseen_fields.has(name) == (@tolerances.named_fields().has(name) and not @has_seen(name))
+  }
+
 pub spec fn Comparison.fits(self, likeness: Likeness) -> Bool {
   likeness.fits(@olds.output(), @news.output(), @tolerances)
 }
@@ -64,6 +75,10 @@ pub spec fn Comparison.fits(self, likeness: Likeness) -> Bool {
 pub spec fn Comparison.has_seen(self, name: Str) -> Bool {
   (any record in @olds.history { record.has_field(name) })
     or (any record in @news.history { record.has_field(name) })
+}
+
+pub spec fn Comparison.lacks_a_named_field(self) -> Bool {
+  any name in @tolerances.named_fields() { not @has_seen(name) }
 }
 
 spec fn Comparison.is_on_course(self, likeness: Likeness) -> Bool {

@@ -13,8 +13,8 @@ import ./runner
 import ./tolerances { InexactKey, Tolerances, UnknownRule }
 
 // Feeds the same input to two versions of a command, and reports how their outputs differ. Exits
-// with 0 if they're equivalent, 1 if they differ, 2 if they couldn't be compared, and 3 if either
-// one ended abnormally.
+// with 0 if they're equivalent, 1 if they differ, 2 if they couldn't be compared or * may have
+// excused a named field that was never seen, and 3 if either one ended abnormally.
 data Options {
   input: cli.FileOrDash?,   // what both versions read (default: standard input)
   old_command: Text,        // the old version, as a bash command line

@@ -52,11 +52,14 @@ test "tolerances decide between exit codes 0 and 1" {
 }
 
 test "* doesn't excuse a malformed row that may hold a stricter field" {
-  with_versions(prints("item,stamp\n5\" nail,1\n"), prints("item,stamp\n5\" NAIL,1\n"), () => {
+  // Without a well-formed row, "item" is never seen.
+  (rest, code_if_excused) = each(("", 2), ("pin,2\n", 0))
+  was = prints("item,stamp\n5\" nail,1\n{rest}")
+  with_versions(was, prints("item,stamp\n5\" NAIL,1\n{rest}"), () => {
     loose = "{both} -f csv -t *={each("ignore", "case")}"
     expect run_command("{loose} -t item=exact").exit_code == 1
     expect run_command("{loose} -k item").exit_code == 1
-    expect run_command("{loose} -t item=exact -t (unparsed)=case").exit_code == 0
+    expect run_command("{loose} -t item=exact -t (unparsed)=case").exit_code == code_if_excused
     expect run_command(loose).exit_code == 0
   })
 }
@@ -242,5 +245,36 @@ test "a misspelled name doesn't let * excuse the field that was meant" {
 
         """,
     }
+  })
+}
+
+test "an unseen field leaves every other run its verdict" {
+  (options, exit_code) = each(
+    ("-t *=ignore -k di", 2),
+    ("-t *=exact -t price=1 -t typo=case", 2),
+    ("-t price=1 -t typo=case", 0),
+    ("-t *=ignore -t id=exact", 0),
+    ("-t *=case -t typo=exact", 1),
+  )
+  has_failed = each(false, true)
+  with_versions(prints("id,price\n1,2\n"), prints("id,price\n1,3\n", Int(has_failed)), () => {
+    expect run_command("{both} -f csv {options}").exit_code
+      == if has_failed { 3 } else { exit_code }
+  })
+}
+
+test "a field that only one version has was seen" {
+  with_versions(prints("id\n1\n"), prints("id,note\n1,x\n"), () => {
+    versions = each(both, "--old now --new was")
+    expect run_command("{versions} -f csv -t *=case -t note=ignore").exit_code == 0
+  })
+}
+
+test "a misspelled name doesn't let * excuse a difference in the headers alone" {
+  (was, now) = each(("id,price\n1,2\n", "price,id\n2,1\n"), ("id,price\n", "id\n"))
+  with_versions(prints(was), prints(now), () => {
+    expect run_command("{both} -f csv -t *=ignore -t id=exact -t price=exact").exit_code == 1
+    expect run_command("{both} -f csv -t *=ignore -t id=exact -t pirce=exact").exit_code == 2
+    expect run_command("{both} -f csv -t *=ignore -t price=ignore -t typo=exact").exit_code == 0
   })
 }

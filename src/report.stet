@@ -37,14 +37,33 @@ pub spec fn Outcome.needs_no_excuse(self) -> Bool {
 
 pub fn Outcome.verdict(self) -> Verdict {
   proved require @comparison.is_finished()
-  claim (result is :equivalent) == @shows_equivalence()
+  claim (result is :equivalent | :unseen_field) == @shows_equivalence()
+  claim (result is :unseen_field)
+    == (@shows_equivalence()
+      and @comparison.tolerances.has_wildcard
+      and @comparison.lacks_a_named_field()
+      and not @needs_no_excuse())
   claim if result is :equivalent {
     @old_run.ending is :exited(0)
       and @new_run.ending is :exited(0)
       and @comparison.tally.counts == Counts { matched: @comparison.tally.counts.matched }
   }
 
-  verdict.judge(@old_run.ending, @new_run.ending, @comparison.tally.counts, @has_same_header())
+  verdict.judge(
+    @old_run.ending,
+    @new_run.ending,
+    @comparison.tally.counts,
+    @has_same_header(),
+    @is_in_doubt(),
+  )
+}
+
+// A name that was never seen may be a misspelling of a field that "*" has excused.
+fn Outcome.is_in_doubt(self) -> Bool {
+  @comparison.tolerances.has_wildcard
+    and not @comparison.unseen_fields.is_empty()
+    and (@comparison.tally.tolerated > 0
+      or @columns_despite_wildcard(@old_run) != @columns_despite_wildcard(@new_run))
 }
 
 fn Outcome.has_same_header(self) -> Bool {
@@ -86,6 +105,7 @@ fn headline(answer: Verdict) -> Text {
   match answer {
     :equivalent => "EQUIVALENT\n"
     :different => "DIFFERENT\n"
+    :unseen_field => "INCONCLUSIVE: a named field was never seen\n"
     :abnormal => "INCONCLUSIVE: a version ended abnormally\n"
   }
 }

@@ -21,6 +21,7 @@ const no_tolerance = Tolerance {}
 pub type Tolerances {
   by_field: Map<Text, Tolerance> = Map(),
   for_other_fields: Tolerance = Tolerance {},
+  pub readonly has_wildcard: Bool = false,  // whether any rule was given for "*"
 }
 
 pub data UnknownRule { field: Text, rule: Text }
@@ -30,6 +31,11 @@ pub data InexactKey { field: Text }
 // and have no rule of their own.
 pub fn Tolerances.of(rules: [(Text, Text)], keys: [Text]) -> Tolerances {
   claim if succeeds { result.are_declared_by(rules, keys) }
+  claim if succeeds {
+    result.has_wildcard == (any rule in rules { rule.0 == "*" }) and every name: Text {
+      result.named_fields().has(name) == is_declared(name, rules, keys)
+    }
+  }
 
   // A rule for one field never loosens another.
   claim if succeeds {
@@ -40,7 +46,11 @@ pub fn Tolerances.of(rules: [(Text, Text)], keys: [Text]) -> Tolerances {
     }
   }
 
-  var all = Tolerances { for_other_fields: Tolerance.of("*", rules) }
+  var all = Tolerances {
+    for_other_fields: Tolerance.of("*", rules),
+    has_wildcard: rules.any(((field, _)) => field == "*"),
+  }
+
   for at, (field, _) in rules {
     invariant every name: Text { all.by_field.has(name) == is_named(name, rules[..at]) }
     invariant all.by_field.is_empty() == not names_a_field(rules[..at], [])

@@ -15,10 +15,18 @@ pub fn Ending.is_normal(self) -> Bool { self is :exited(0) }
 pub table Verdict | exit_code: u8 {
   equivalent      | 0
   different       | 1
+  unseen_field    | 2
   abnormal        | 3
 }
 
-pub fn judge(old_ending: Ending, new_ending: Ending, counts: Counts, same_header: Bool) -> Verdict {
+// `is_in_doubt` says that "*" may have excused a field that the user meant to name.
+pub fn judge(
+  old_ending: Ending,
+  new_ending: Ending,
+  counts: Counts,
+  same_header: Bool,
+  is_in_doubt: Bool,
+) -> Verdict {
   claim (result is :abnormal) == not (old_ending is :exited(0) and new_ending is :exited(0))
 
   // A script that only looks at the exit code never takes a broken or different rewrite as good.
@@ -26,9 +34,11 @@ pub fn judge(old_ending: Ending, new_ending: Ending, counts: Counts, same_header
     == (old_ending is :exited(0)
       and new_ending is :exited(0)
       and same_header
+      and not is_in_doubt
       and counts == Counts { matched: counts.matched })
 
   if not old_ending.is_normal() or not new_ending.is_normal() { return :abnormal }
   has_differences = counts.changed != 0 or counts.old_only != 0 or counts.new_only != 0
-  if has_differences or not same_header { :different } else { :equivalent }
+  if has_differences or not same_header { return :different }
+  if is_in_doubt { :unseen_field } else { :equivalent }
 }
