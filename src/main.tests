@@ -278,3 +278,101 @@ test "a misspelled name doesn't let * excuse a difference in the headers alone" 
     expect run_command("{both} -f csv -t *=ignore -t price=ignore -t typo=exact").exit_code == 0
   })
 }
+
+fn prints_lines(lines: [Str]) -> Script { prints(lines.map(line => "{line}\n").join("")) }
+
+test "a rule for a JSON array covers its items" {
+  was = prints_lines([`{"id":1,"tags":[],"at":"x"}`, `{"id":2,"tags":["a"],"at":"x"}`])
+  now = prints_lines([`{"id":1,"tags":[],"at":"y"}`, `{"id":2,"tags":["b"],"at":"y"}`])
+  with_versions(was, now, () => {
+    result = run_command("{both} -f jsonl -k id -t *=ignore -t tags=exact")
+    expect result.exit_code == 1 and result.stdout.ends_with("""
+        1  matched (1 within tolerance)
+        1  changed
+        0  only in old
+        0  only in new
+
+      Changed records, by kind
+        1 record: tags[] replaced
+          old line 2, new line 2
+            tags[0]: "a" -> "b"
+
+      """)
+  })
+}
+
+test "a rule for a JSON object gives way to a nearer one" {
+  was = prints_lines([
+    `{"id":1,"meta":{"at":"x","cost":{"net":1.00}},"meta2":"p"}`,
+    `{"id":2,"meta":{"at":"x","cost":{"net":2.00}},"meta2":"p"}`,
+    `{"id":3,"meta":{"at":"x","cost":{"net":3.00}},"meta2":"p"}`,
+  ])
+  now = prints_lines([
+    `{"id":1,"meta":{"at":"y","cost":{"net":1.01}},"meta2":"p"}`,
+    `{"id":2,"meta":{"at":"y","cost":{"net":2.50}},"meta2":"p"}`,
+    `{"id":3,"meta":{"at":"y","cost":{"net":3.00}},"meta2":"q"}`,
+  ])
+  with_versions(was, now, () => {
+    result = run_command("{both} -f jsonl -t meta.cost=0.01 -t meta=ignore")
+    expect result.exit_code == 1 and result.stdout.ends_with("""
+        1  matched (1 within tolerance)
+        2  changed
+        0  only in old
+        0  only in new
+
+      Changed records, by kind
+        1 record: meta.cost.net increased
+          old line 2, new line 2
+            meta.cost.net: 2.00 -> 2.50
+        1 record: meta2 replaced
+          old line 3, new line 3
+            meta2: "p" -> "q"
+
+      """)
+  })
+}
+
+test "a key covers what's below it, and takes no rule from above" {
+  was = prints_lines([
+    `{"m":{"at":"x","id":{"n":1}},"v":"a"}`,
+    `{"m":{"at":"x","id":{"n":2}},"v":"b"}`,
+  ])
+  now = prints_lines([
+    `{"m":{"at":"y","id":{"n":1}},"v":"a"}`,
+    `{"m":{"at":"y","id":{"n":3}},"v":"b"}`,
+  ])
+  with_versions(was, now, () => {
+    result = run_command("{both} -f jsonl -t m=ignore -k m.id")
+    expect result.exit_code == 1 and result.stdout.ends_with("""
+        1  matched (1 within tolerance)
+        0  changed
+        1  only in old
+        1  only in new
+
+      Only in old: 1 record
+        line 2: \{"m":\{"at":"x","id":\{"n":2}},"v":"b"}
+
+      Only in new: 1 record
+        line 2: \{"m":\{"at":"y","id":\{"n":3}},"v":"b"}
+
+      """)
+    refusal = run_command("{both} -f jsonl -k m -t m.at=ignore")
+    expect refusal.exit_code == 2 and refusal.stdout == ""
+    expect refusal.stderr.starts_with("oldnew: --key m:") and refusal.stderr.contains("m.at")
+  })
+}
+
+test "a column has nothing below it" {
+  with_versions(prints("id,a,a.b\n1,x,5\n"), prints("id,a,a.b\n1,y,6\n"), () => {
+    result = run_command("{both} -f csv -t a=ignore")
+    expect result.exit_code == 1 and result.stdout.contains("  1 record: a.b increased\n")
+    expect run_command("{both} -f csv -k a -t a.b=ignore").exit_code == 1
+  })
+}
+
+test "an array that became empty is excused by its own name, and not by that of its items" {
+  with_versions(prints(`{"id":1,"tags":["a"]}`), prints(`{"id":1,"tags":[]}`), () => {
+    expect run_command("{both} -f jsonl -t tags[]=ignore").exit_code == 1
+    expect run_command("{both} -f jsonl -t tags=ignore").exit_code == 0
+  })
+}
