@@ -376,3 +376,106 @@ test "an array that became empty is excused by its own name, and not by that of 
     expect run_command("{both} -f jsonl -t tags=ignore").exit_code == 0
   })
 }
+
+// Each step down into a JSON value, with the text around what's below it, and how it's named.
+table Step  | opening: Str | closing: Str | spelling: Str {
+  item      | "["          | "]"          | "[]"
+  plain     | `{"a":`      | "}"          | ".a"
+  longer    | `{"a2":`     | "}"          | ".a2"
+  dotted    | `{"a.a":`    | "}"          | `["a.a"]`
+  quote     | `{"\"[]":`   | "}"          | `["\"[]"]`
+  backslash | `{"a\\":`    | "}"          | `.a\`
+}
+
+table Rule | text: Str | excuses_case: Bool | excuses_number: Bool {
+  exact    | "exact"   | false              | false
+  case     | "case"    | true               | false
+  numeric  | "1"       | false              | true
+  ignore   | "ignore"  | true               | true
+}
+
+type Depth = Int where 1 <= it <= 3
+
+// A name for the first `depth` steps to a field, unless `detour` replaces the last of them. With no
+// rule, it's a key.
+data Mention { depth: Depth, detour: Step?, rule: Rule? }
+
+fn Mention.path(self, field: [Step]) -> List<Step> {
+  field[..@depth - 1] + [@detour else field[@depth - 1]]
+}
+
+fn Mention.option(self, field: [Step]) -> Text {
+  name: Text = @path(field).map(step => step.spelling).join("").trim_prefix(".")
+  if @rule is some(rule) { "-t '{name}={rule.text}'" } else { "-k '{name}'" }
+}
+
+fn leads_to(path: [Step], end: [Step]) -> Bool { end.first_items(path.size) == path }
+
+fn prints_at(field: [Step], value: Str) -> Script {
+  opening = field.map(step => step.opening).join("")
+  prints(opening + value + field.reversed().map(step => step.closing).join(""))
+}
+
+// This goes by the steps to a field, where the program only has the text of its name.
+test "a JSON field is judged by the nearest name that covers it" (
+  field: [Step; 3],
+  drawn: List<Mention>,
+  wildcard: Rule?,
+  is_number: Bool,
+) {
+  mentions = drawn.first_items(4)
+  keys = mentions.filter(each => each.rule is none).map(each => each.path(field))
+  is_refused = mentions.any(each => {
+    each.rule is some(:ignore | :numeric) and keys.any(key => leads_to(key, each.path(field)))
+  })
+
+  covering = mentions.filter(each => leads_to(each.path(field), field))
+  nearest = covering.filter(each => covering.all(other => other.depth <= each.depth))
+  var is_excused = false
+  for rule in if nearest.is_empty() { [wildcard] } else { nearest.map(each => each.rule) } {
+    given = rule else continue
+    is_excused = given != :exact
+      and (is_excused or if is_number { given.excuses_number } else { given.excuses_case })
+  }
+
+  var options = mentions.map(each => each.option(field))
+  if wildcard is some(rule) { options.push("-t *={rule.text}") }
+  (was, now) = if is_number { ("1", "2") } else { (`"x"`, `"X"`) }
+  with_versions(prints_at(field, was), prints_at(field, now), () => {
+    result = run_command("{both} -f jsonl {options.join(" ")}")
+    is_any_unseen = covering.size < mentions.size
+    if is_refused {
+      expect result.exit_code == 2 and result.stderr.starts_with("oldnew: --key")
+      return
+    }
+
+    expect result.stdout.contains("Warning: no record has") == is_any_unseen
+    if is_excused {
+      expect result.exit_code == if is_any_unseen and wildcard is not none { 2 } else { 0 }
+    } else {
+      expect result.exit_code == 1
+      expect count_of("only in old", result.stdout) == Int(keys.any(key => leads_to(key, field)))
+    }
+  })
+}
+
+test "records are paired only if they agree on all that's below a key" {
+  values = [
+    "[[1],[2]]",
+    "[[1,2]]",
+    "[[2,1]]",
+    `[[1,"2"]]`,
+    "[]",
+    `{"a":1}`,
+    `{"b":1}`,
+    `{"a":1,"b":1}`,
+  ]
+  (was, now) = (each(values), each(values))
+  with_versions(
+    prints("\{\"m\":{was},\"v\":\"a x\"}"),
+    prints("\{\"m\":{now},\"v\":\"a y\"}"),
+    () => {
+      expect count_of("changed", run_command("{both} -f jsonl -k m").stdout) == Int(was == now)
+    },
+  )
+}
