@@ -11,9 +11,8 @@
   a pair that matched within tolerance, but also that nothing that `*` excused leads to exit code 0
   when a named field was never seen. I followed the second, which is safer. So a column that moved
   under `-t '*=ignore' -t pirce=exact` gives 2, though every record is the same.
-- **Should a JSON rule cover what's below its field?** It doesn't. `-t '*=ignore' -t tags=exact`
-  ignores `tags[]`, with no warning if some record has an empty `tags`. And `-t 'tags[]=ignore'`
-  still reports an array that became empty, unless `tags` is ignored too.
+- **Do `1` and `"1"` agree as a key's own value?** They're paired, and reported as a change of type,
+  since a key's own field goes by its text. Below a key, types and array positions have to agree too.
 - **Does repeating data need the best possible alignment?** With more than one record's difference
   in a repeating pattern, it may settle a period or so out of step. That adds to both one-sided
   counts, and can pair a leftover record as changed. The alternative is a full diff, which has to
@@ -27,7 +26,8 @@
 1. Every output record is counted once: as matched, as changed, or as found on one side only.
 2. One missing record doesn't make later matching records count as changed.
 3. The versions are never called equivalent if either one ended abnormally, or if anything differs.
-4. A difference is excused only by a tolerance that I declared for that field, and only within it.
+4. A difference is excused only by the rules of the nearest name that covers its field, or by `*` if
+   no name does, and only within those rules.
 5. Both versions get all of the same input, and neither has to wait for the other.
 6. The same two outputs give the same counts, however their timing falls.
 7. When the comparison ends, nothing that it started is still running, and no file is left behind.
@@ -59,7 +59,11 @@
 - `space` ignores whitespace at the ends, and how much there is between words. `exact` cancels the
   earlier rules for its field, and a later absolute or relative limit replaces the earlier one.
 - A field whose name has `=` in it can't have a rule of its own.
-- A key may have `case` or `space`, but no other rule, and `*` doesn't cover it.
+- A key, or a field below one, may have `case` or `space`, and stays part of the key. Ignoring it or
+  giving it a numeric tolerance is refused. A key takes no rule from `*`, or from a name above it.
+- `(value)` and `(unparsed)` have nothing below them.
+- A record has a named field if it has any field that the name covers.
+- `tags[]=ignore` still reports an array that became empty. `tags=ignore` doesn't.
 - Without a key, two records can be a changed pair if some field shares a word, or each has only one
   field. Where a missing record and a changed one explain things equally well, it's taken as missing.
 - Where two values alternate, one missing record can be explained from either side. It's decided

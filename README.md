@@ -45,8 +45,8 @@ writes records to standard output.
 |-|-|
 | `-f`, `--format` | `lines` (the default, with one field called `line`), `csv`, `tsv` or `jsonl`. JSON fields have names such as `address.city` and `items[].price` |
 | `--no-header` | CSV or TSV output has no header, so its fields are `1`, `2` and so on |
-| `-t`, `--tolerance FIELD=RULE` | `0.01` (absolute), `0.5%` (of the old value), `case`, `space`, `ignore` or `exact`. Repeat it to combine rules. The field `*` covers those with no rule of their own |
-| `-k`, `--key FIELD` | Only pair records that agree on this field. It can be repeated. Without it, records are paired by how alike they are |
+| `-t`, `--tolerance FIELD=RULE` | `0.01` (absolute), `0.5%` (of the old value), `case`, `space`, `ignore` or `exact`. Repeat it to combine rules. `*` covers the fields that no name covers |
+| `-k`, `--key FIELD` | Only pair records that agree on this field, and on all that's below it. It can be repeated. Without it, records are paired by how alike they are |
 | `--lookahead N` | The longest run of added or missing records to see across (20,000) |
 | `--timeout 10m` | Stop a version that's still running after this long |
 | `--kinds N`, `--examples N` | How many kinds to list (10), and how many examples of each (3) |
@@ -57,6 +57,10 @@ writes records to standard output.
 | 1 | Different |
 | 2 | They couldn't be compared: a bad option, unreadable input, or no room for a temporary file. Or a named field was never seen, as below |
 | 3 | A version ended abnormally: a nonzero exit anywhere in its pipeline, a signal, the timeout, or a process left running |
+
+In JSON, a name covers its own field and every field below it. So `meta` covers `meta.at`, `meta[]`,
+`meta[].x` and `meta["b.c"]`, but not `meta2`. A field takes the rules of the nearest name that covers
+it, and those alone. In the other formats, the columns `a` and `a.b` are unrelated.
 
 A rule or a key for a field that no record has gets a warning. It may be misspelled, which would leave
 the real field to `*`. So if there's a rule for `*` too, a run that would be equivalent is headed
@@ -88,8 +92,9 @@ aside, they have the same fields, and each new value is within its field's toler
 - **If a named field was never seen, `*` passes no changed record.** With a rule for `*`, and a rule
   or key for a field that no record has, exit code 0 means that each pair has the very same fields
   and values. Telling whether `*` hid a difference between the headers is only tested.
-- **A field gets the rules that were declared for it, and no others.** `*` only covers fields that
-  aren't keys and have no rule of their own. Giving each field its name is only tested.
+- **A field gets the rules of the nearest name that covers it, and no others.** `*` only covers
+  fields that no rule's or key's name covers, and a field is part of a key if any key covers it.
+  Giving each field its name, and telling whether one name covers another, are only tested.
 - **A tolerance accepts what's within it, and nothing else.** Unless the field is ignored, the values
   have the same type, and either they're equal once `case` and `space` are applied, or they're
   numbers within a declared limit, by exact arithmetic. Reading a number from its text, folding case

@@ -71,10 +71,10 @@ pub spec fn Comparison.fits(self, likeness: Likeness) -> Bool {
   likeness.fits(@olds.output(), @news.output(), @tolerances)
 }
 
-// Whether any record of either version has had this field.
+// Whether any record of either version has had a field that this name covers.
 pub spec fn Comparison.has_seen(self, name: Str) -> Bool {
-  (any record in @olds.history { record.has_field(name) })
-    or (any record in @news.history { record.has_field(name) })
+  (any record in @olds.history { @tolerances.naming.is_in(name, record) })
+    or (any record in @news.history { @tolerances.naming.is_in(name, record) })
 }
 
 pub spec fn Comparison.lacks_a_named_field(self) -> Bool {
@@ -142,7 +142,7 @@ pub fn Comparison.add(edit self, side: Side, take records: List<Record>, is_last
   // It never stalls: it's either finished, or waiting for a version that has more to give.
   claim @is_finished() or @needs(:old_version) or @needs(:new_version)
 
-  @unseen_fields.retain(name => not records.any(record => record.has_field(name)))
+  @unseen_fields.retain(name => not records.any(record => @tolerances.naming.is_in(name, record)))
   edit queue = match side {
     :old_version => @olds
     :new_version => @news

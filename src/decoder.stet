@@ -4,9 +4,14 @@ import csv
 import streams
 import system
 import ./json_fields
+import ./names { Naming }
 import ./records { Field, Record, Value, unparsed }
 
 pub type Format = lines | csv | tsv | jsonl
+
+pub fn Format.naming(self) -> Naming {
+  if self is :jsonl { :paths } else { :flat }
+}
 
 pub data Layout { format: Format = :lines, has_header: Bool = true }
 

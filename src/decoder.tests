@@ -163,3 +163,5 @@ test "line endings and a byte-order mark make no difference to any record" (rows
   mark = if format is :tsv { "" } else { each("", "\u{feff}") }
   expect is_same(format, mark + lines.join("\r\n"), lines.join("\n"))
 }
+
+fn Record.has_field(self, name: Str) -> Bool { @fields.any(field => field.name == name) }

@@ -1,6 +1,6 @@
 // Flattens a JSON value into fields with names such as "address.city" and "items[].price".
 import json
-import ./records { Field, Value }
+import ./records { Field, Value, lone_value }
 
 // Each field has its whole path, so a long name above many values would take quadratic memory.
 const spare_name_bytes = 1 << 20
@@ -62,7 +62,7 @@ fn add_fields(
   }
 
   fields.push(Field {
-    name: if name.is_empty() { "(value)" } else { name },
+    name: if name.is_empty() { lone_value } else { name },
     value,
     indexes: copy indexes,
   })

@@ -51,6 +51,7 @@ fn compare(options: Options) -> u8 {
     any runner.run returned outcome {
       outcome.shows_equivalence()
         and outcome.comparison.tolerances.are_declared_by(options.tolerance, options.key)
+        and outcome.comparison.tolerances.naming == options.format.naming()
     }
   }
 
@@ -65,12 +66,14 @@ fn compare(options: Options) -> u8 {
     }
   }
 
-  declared = Tolerances.of(options.tolerance, options.key) catch e {
+  declared = Tolerances.of(options.tolerance, options.key, options.format.naming()) catch e {
     return match e {
       UnknownRule(bad) =>
         trouble("--tolerance {bad.field}={bad.rule}: use 0.01, 0.5%, case, space, ignore or exact")
-      InexactKey(bad) =>
-        trouble("--key {bad.field}: a key can't be ignored or have a numeric tolerance")
+      InexactKey(bad) => {
+        part: Text = if bad.field == bad.key { "" } else { ", and {bad.field} is part of it" }
+        trouble("--key {bad.key}: a key can't be ignored or have a numeric tolerance{part}")
+      }
     }
   }
 

@@ -479,3 +479,17 @@ test "records are paired only if they agree on all that's below a key" {
     },
   )
 }
+
+test "a field below a key may have its own case rule, and stays part of the key" {
+  (name, paired) = each(("ANN", 1), ("Bo", 0))
+  was = prints(`{"m":{"n":1,"who":"Ann"},"v":1}`)
+  with_versions(was, prints("\{\"m\":\{\"n\":1,\"who\":\"{name}\"},\"v\":2}"), () => {
+    expect count_of("changed", run_command("{both} -f jsonl -k m -t m.who=case").stdout) == paired
+  })
+}
+
+test "a key's own value pairs records by its text, and a change of type is reported" {
+  with_versions(prints(`{"id":1}`), prints(`{"id":"1"}`), () => {
+    expect run_command("{both} -f jsonl -k id").stdout.contains("1 record: id changed type")
+  })
+}

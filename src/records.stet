@@ -12,6 +12,9 @@ pub data Field { name: Text, value: Value, indexes: List<Int> = [] }
 // The only field of a record that doesn't fit the format.
 pub const unparsed = "(unparsed)"
 
+// The only field of a JSON line that has no members or items.
+pub const lone_value = "(value)"
+
 pub type Record {
   pub readonly line: Int,            // where it begins in its version's output, counted from 1
   pub readonly text: Text,           // as it was written, without its last line feed
@@ -28,8 +31,6 @@ pub fn Record.new(line: Int, take text: Text, take fields: List<Field>) -> Recor
   fields.sort_with((a, b) => a.comes_before(b))
   Record { line, text, fields }
 }
-
-pub fn Record.has_field(self, name: Str) -> Bool { @fields.any(field => field.name == name) }
 
 // A record that isn't divided into fields.
 pub fn Record.whole(line: Int, text: Str, field_name: Str) -> Record {

@@ -21,5 +21,5 @@ pub fn declared(rules: [Str]) -> Tolerances {
     pairs.push((field, limit))
   }
 
-  Tolerances.of(pairs, []) catch _ { panic("a test's rules are valid") }
+  Tolerances.of(pairs, [], :flat) catch _ { panic("a test's rules are valid") }
 }

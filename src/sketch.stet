@@ -5,7 +5,7 @@ import splitmix
 import unicode
 import xxh
 import ./numbers { Number }
-import ./records { Record }
+import ./records { Field, Record }
 import ./tolerances { Tolerance, Tolerances }
 
 // A number in a field that has a numeric tolerance. The floats say about what it is, and about how
@@ -39,10 +39,14 @@ pub fn Sketch.new(record: Record, tolerances: Tolerances) -> Sketch {
     name = xxh.xxh64(field.name)
     text = tolerance.normalize(field.value.text)
     sketch.field_count += 1
-    sketch.exact = combine(sketch.exact, name +% u64(Int(field.value.value_type)))
-    for index in field.indexes { sketch.exact = combine(sketch.exact, u64(index)) }
+    sketch.exact = with_shape(sketch.exact, name, field)
     if tolerance.is_key {
-      sketch.key = combine(sketch.key else 0, xxh.xxh64(text, name))
+      key = combine(sketch.key else 0, xxh.xxh64(text, name))
+      sketch.key = if tolerances.is_below_key(field.name) {
+        with_shape(key, name, field)
+      } else {
+        key
+      }
     }
 
     if measure(text, tolerance) is some(number) {
@@ -60,6 +64,13 @@ pub fn Sketch.new(record: Record, tolerances: Tolerances) -> Sketch {
 }
 
 pub fn combine(hash: u64, next: u64) -> u64 { splitmix.mix(hash +% splitmix.increment) ^ next }
+
+// Adds the hash of a field's name, its type and its positions to a hash.
+fn with_shape(hash: u64, name: u64, field: Field) -> u64 {
+  var combined = combine(hash, name +% u64(Int(field.value.value_type)))
+  for index in field.indexes { combined = combine(combined, u64(index)) }
+  combined
+}
 
 fn measure(text: Str, tolerance: Tolerance) -> Measure? {
   from tolerance

@@ -1,5 +1,6 @@
 // The differences that the user has declared to be harmless, field by field.
 import unicode
+import ./names { Naming }
 import ./numbers { Number }
 import ./records { Value, unparsed }
 
@@ -19,62 +20,79 @@ pub data Tolerance {
 const no_tolerance = Tolerance {}
 
 pub type Tolerances {
-  by_field: Map<Text, Tolerance> = Map(),
-  for_other_fields: Tolerance = Tolerance {},
-  pub readonly has_wildcard: Bool = false,  // whether any rule was given for "*"
+  pub readonly naming: Naming,
+  keys: List<Text>,
+  by_name: Map<Text, Tolerance>,
+  max_name_size: Size,
+  for_other_fields: Tolerance,
+  pub readonly has_wildcard: Bool,  // whether any rule was given for "*"
 }
+  claim every name, _ in @by_name { name.size <= @max_name_size }
 
 pub data UnknownRule { field: Text, rule: Text }
-pub data InexactKey { field: Text }
 
-// Each of `rules` is a field and a rule for it. The field "*" stands for all those that aren't keys
-// and have no rule of their own.
-pub fn Tolerances.of(rules: [(Text, Text)], keys: [Text]) -> Tolerances {
-  claim if succeeds { result.are_declared_by(rules, keys) }
+// `field` is the key itself, or is below it.
+pub data InexactKey { key: Text, field: Text }
+
+// Each of `rules` is a name and a rule for the fields that it covers. "*" stands for all the fields
+// that no name covers.
+pub fn Tolerances.of(rules: [(Text, Text)], keys: [Text], naming: Naming) -> Tolerances {
   claim if succeeds {
-    result.has_wildcard == (any rule in rules { rule.0 == "*" }) and every name: Text {
+    result.naming == naming and result.are_declared_by(rules, keys)
+  }
+
+  claim if succeeds {
+    result.has_wildcard == any rule in rules { rule.0 == "*" }
+  }
+
+  claim if succeeds {
+    every name: Text {
       result.named_fields().has(name) == is_declared(name, rules, keys)
     }
   }
 
-  // A rule for one field never loosens another.
+  // A rule never loosens a field that its name doesn't cover.
   claim if succeeds {
-    every name: Text {
-      if every rule in rules { rule.0 != name and rule.0 != "*" } {
-        not result.for_field(name).is_lenient()
+    every field: Text {
+      if every rule in rules { not naming.covers(rule.0, field) and rule.0 != "*" } {
+        not result.for_field(field).is_lenient()
       }
     }
   }
 
-  var all = Tolerances {
-    for_other_fields: Tolerance.of("*", rules),
+  for_other_fields = Tolerance.of("*", rules)
+  var by_name = Map<Text, Tolerance>()
+  for at, (field, _) in rules {
+    invariant every name: Text { by_name.has(name) == is_named(name, rules[..at]) }
+    invariant by_name.is_empty() == not names_a_field(rules[..at], [])
+    invariant every name, tolerance in by_name { tolerance.belongs_to(name, rules, keys, naming) }
+
+    if field == "*" { continue }
+    is_key = keys.any(key => naming.covers(key, field))
+    by_name[field] = Tolerance { ..Tolerance.of(field, rules), is_key }
+  }
+
+  for at, key in keys {
+    invariant every name: Text { by_name.has(name) == is_declared(name, rules, keys[..at]) }
+    invariant by_name.is_empty() == not names_a_field(rules, keys[..at])
+    invariant every name, tolerance in by_name { tolerance.belongs_to(name, rules, keys, naming) }
+
+    if not by_name.has(key) { by_name[key] = Tolerance { is_key: true } }
+    for field, tolerance in by_name {
+      if naming.covers(key, field) and (tolerance.is_ignored or tolerance.is_numeric()) {
+        fail InexactKey { key, field }
+      }
+    }
+  }
+
+  Tolerances {
+    naming,
+    keys: copy keys,
+    max_name_size: by_name.keys().map(name => name.size).max() else 0,
+    by_name,
+    for_other_fields,
     has_wildcard: rules.any(((field, _)) => field == "*"),
   }
-
-  for at, (field, _) in rules {
-    invariant every name: Text { all.by_field.has(name) == is_named(name, rules[..at]) }
-    invariant all.by_field.is_empty() == not names_a_field(rules[..at], [])
-    invariant every name, tolerance in all.by_field {
-      tolerance.follows(name, rules) and not tolerance.is_key
-    }
-
-    if field != "*" { all.by_field[field] = Tolerance.of(field, rules) }
-  }
-
-  for at, field in keys {
-    invariant all.are_declared_by(rules, keys[..at])
-    invariant all.for_other_fields.follows("*", rules) and not all.for_other_fields.is_key
-    invariant all.by_field.is_empty() == not names_a_field(rules, keys[..at])
-    invariant every name: Text {
-      all.by_field.has(name) == (is_named(name, rules) or keys[..at].has(name))
-    }
-
-    edit tolerance = all.by_field.get_or_insert(field, Tolerance {})
-    if tolerance.is_ignored or tolerance.is_numeric() { fail InexactKey { field } }
-    tolerance.is_key = true
-  }
-
-  all
 }
 
 fn Tolerance.of(name: Str, rules: [(Text, Text)]) -> Tolerance {
@@ -91,20 +109,54 @@ fn Tolerance.of(name: Str, rules: [(Text, Text)]) -> Tolerance {
   tolerance
 }
 
-// Each field has the rules that were declared for it, and no others.
+// Each field has the rules of the nearest name that covers it, and no others, or those of "*" if no
+// name does. It's part of a key if any key covers it.
 pub spec fn Tolerances.are_declared_by(self, rules: [(Text, Text)], keys: [Text]) -> Bool {
   opaque
 
-  every name: Text {
-    @for_field(name).is_key == keys.has(name)
-      and if is_named(name, rules) {
-        @for_field(name).follows(name, rules)
-      } else if keys.has(name) or (name == unparsed and names_a_field(rules, keys)) {
-        not @for_field(name).is_lenient()
-      } else {
-        @for_field(name).follows("*", rules)
+  every field: Text { @is_right_for(field, rules, keys) }
+}
+
+spec fn Tolerances.is_right_for(self, field: Str, rules: [(Text, Text)], keys: [Text]) -> Bool {
+  tolerance = @for_field(field)
+  tolerance.is_key == (any key in keys { @naming.covers(key, field) })
+    and if any name: Text {
+      is_declared(name, rules, keys) and @naming.covers(name, field)
+    } {
+      any name: Text {
+        is_nearest(name, field, rules, keys, @naming) and tolerance.has_rules_of(name, rules)
       }
+    } else if field == unparsed and names_a_field(rules, keys) {
+      not tolerance.is_lenient()
+    } else {
+      tolerance.follows("*", rules)
+    }
+}
+
+spec fn is_nearest(
+  name: Str,
+  field: Str,
+  rules: [(Text, Text)],
+  keys: [Text],
+  naming: Naming,
+) -> Bool {
+  is_declared(name, rules, keys) and naming.covers(name, field) and every other: Text {
+    if is_declared(other, rules, keys) and naming.covers(other, field) { other.size <= name.size }
   }
+}
+
+spec fn Tolerance.has_rules_of(self, name: Str, rules: [(Text, Text)]) -> Bool {
+  if is_named(name, rules) { @follows(name, rules) } else { not @is_lenient() }
+}
+
+spec fn Tolerance.belongs_to(
+  self,
+  name: Str,
+  rules: [(Text, Text)],
+  keys: [Text],
+  naming: Naming,
+) -> Bool {
+  @has_rules_of(name, rules) and @is_key == any key in keys { naming.covers(key, name) }
 }
 
 spec fn is_named(name: Str, rules: [(Text, Text)]) -> Bool {
@@ -161,13 +213,43 @@ spec fn Tolerance.is_lenient(self) -> Bool {
   @is_ignored or @ignores_case or @ignores_spacing or @absolute is not none or @percent is not none
 }
 
-pub fn Tolerances.named_fields(self) -> List<Text> { @by_field.keys() }
+pub fn Tolerances.named_fields(self) -> List<Text> { @by_name.keys() }
 
-pub fn Tolerances.for_field(self, name: Str) -> read Tolerance {
-  if @by_field.get(name) is some(own) { return own }
+pub fn Tolerances.for_field(self, field: Str) -> read Tolerance {
+  if @by_name.get(field) is some(own) { return own }
+  if @name_above(field) is some(name) { return @by_name[name] }
 
   // A record that couldn't be split may hold a field that "*" doesn't cover.
-  if name == unparsed and not @by_field.is_empty() { no_tolerance } else { @for_other_fields }
+  if field == unparsed and not @by_name.is_empty() { no_tolerance } else { @for_other_fields }
+}
+
+// Finds the nearest name above this field that has a rule or is a key.
+fn Tolerances.name_above(self, field: Str) -> Str? {
+  from field
+  claim never panics
+  claim if result is some(name) { @by_name.has(name) and @naming.is_above(name, field) }
+  claim every other, _ in @by_name {
+    if @naming.is_above(other, field) { result is some(name) and other.size <= name.size }
+  }
+
+  if @naming is :flat { return none }
+
+  // Looking up every start of a huge name would take quadratic time.
+  for size in reverse 0..min(field.size, @max_name_size + 1) {
+    invariant every other, _ in @by_name {
+      if @naming.is_above(other, field) { other.size < size }
+    }
+
+    if not names.begins_step(field[size]) { continue }
+    name = field[..size]
+    if @by_name.has(name) and @naming.is_above(name, field) { return name }
+  }
+
+  none
+}
+
+pub fn Tolerances.is_below_key(self, field: Str) -> Bool {
+  @keys.any(key => @naming.is_above(key, field))
 }
 
 // Returns false if it's not a rule.

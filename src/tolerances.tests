@@ -1,5 +1,5 @@
 fn accepts(rules: [Str], was: Str, now: Str) -> Bool {
-  tolerances = Tolerances.of(rules.map(rule => (copy "x", copy rule)), [])
+  tolerances = Tolerances.of(rules.map(rule => (copy "x", copy rule)), [], :flat)
   tolerances.for_field("x").accepts(Value { text: was }, Value { text: now })
 }
 
@@ -71,7 +71,7 @@ test "case and space leave out what they name, and nothing else" (pieces: List<P
 }
 
 test "* covers only the fields that have no rule of their own" {
-  tolerances = Tolerances.of([("id", "exact"), ("*", "1"), ("name", "case")], [])
+  tolerances = Tolerances.of([("id", "exact"), ("*", "1"), ("name", "case")], [], :flat)
   for field in ["id", "name", "price"] {
     expect tolerances.for_field(field).accepts(Value { text: "1" }, Value { text: "2" })
       == (field == "price")
@@ -80,4 +80,10 @@ test "* covers only the fields that have no rule of their own" {
 
 test "a rule that makes no sense is refused" {
   expect accepts([each("", "-1", "%", "1%%", "roughly")], "", "") fails UnknownRule { .. }
+}
+
+// If each dot cost a lookup of all that's before it, this would run far over a test's time limit.
+test "the rules for a huge name are quickly found" {
+  tolerances = Tolerances.of([("a", "ignore")], [], :paths)
+  expect tolerances.for_field("a[\"{".".repeat(4_000_000)}\"]").is_ignored
 }
