@@ -493,3 +493,26 @@ test "a key's own value pairs records by its text, and a change of type is repor
     expect run_command("{both} -f jsonl -k id").stdout.contains("1 record: id changed type")
   })
 }
+
+test "an example shows the first three changes for each part of its kind" {
+  was = prints(`{"id":1,"v":[1,2,3,4,5,6],"who":"ann"}`)
+  with_versions(was, prints(`{"id":1,"v":[2,3,4,5,6,1],"who":"Ann"}`), () => {
+    result = run_command("{both} -f jsonl")
+    expect result.exit_code == 1 and result.stdout.ends_with("""
+        1 record: v[] increased, v[] decreased, who changed case
+          old line 1, new line 1
+            v[0]: 1 -> 2
+            v[1]: 2 -> 3
+            v[2]: 3 -> 4
+            v[5]: 6 -> 1
+            who: "ann" -> "Ann"
+            and 2 more changes
+
+      Changed records, by field
+        1  v[] increased
+        1  v[] decreased
+        1  who changed case
+
+      """)
+  })
+}

@@ -46,3 +46,11 @@ timeout -s KILL 30 "$PROGRAM" --old cat --new 'tr "\n" " "' --lookahead 200000 w
   || code=$?
 [ "$code" = 1 ] || { echo "one long line against many short ones ended with $code"; exit 1; }
 grep -qF '399,999  only in old' out
+
+# Every item of a long array changed, and the report stays short.
+code=0
+"$PROGRAM" --old 'echo "[$(seq -s, 0 99999)]"' --new 'echo "[$(seq -s, 100000)]"' -f jsonl \
+  /dev/null > out || code=$?
+[ "$code" = 1 ]
+[ "$(wc -c < out)" -lt 1000 ] || { echo "one array gave $(wc -c < out) bytes of report"; exit 1; }
+grep -qxF '      and 99,997 more changes' out
