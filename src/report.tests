@@ -108,3 +108,44 @@ test "an example names the very place that changed" (steps: List<Step>) {
   expect changes.between(was, now, declared([])).map(change_text)
     == [path.map(step => step.shown).join("") + ": 1 -> 2"]
 }
+
+// What becomes of an item that was 5.
+table Edit | text: Str {
+  kept     | "5"
+  raised   | "6"
+  lowered  | "4"
+}
+
+fn arrays_record(lists: [List<Edit>], value: fn(Edit) -> Text) -> Record {
+  members = List.filled_by(lists.size, at => "\"v{at}\":[{lists[at].map(value).join(",")}]")
+  Record.new(
+    1,
+    "",
+    json_fields.fields_of("\{\"id\":1,{members.join(",")}}") else panic("it's JSON"),
+  )
+}
+
+test "an example shows three changes of each part, in order, and counts all the rest" (
+  lists: [List<Edit>; 2],
+) {
+  var expected = List<Text>(), left_out = 0
+  for number, edits in lists {
+    for at, made in edits {
+      if made is :kept { continue }
+      if edits[..at].count(earlier => earlier == made) < 3 {
+        expected.push("v{number}[{at}]: 5 -> {made.text}")
+      } else {
+        left_out += 1
+      }
+    }
+  }
+
+  if left_out == 1 { expected.push("and 1 more change") }
+  if left_out > 1 { expected.push("and {left_out.with_commas()} more changes") }
+  var compared = Comparison(declared([]), 100, 1)
+  compared.add(:old_version, [arrays_record(lists, _ => "5")], true)
+  compared.add(:new_version, [arrays_record(lists, made => made.text)], true)
+  text = Outcome { old_run: normal, new_run: normal, comparison: compared }.text(1)
+  expect text.lines().filter_map(line => line.strip_prefix("      ")).join("\n")
+    == expected.join("\n")
+}
