@@ -19,8 +19,6 @@
   see to the pattern's end, and so can't keep to the lookahead.
 - **Should the timeout leave out the time that the comparison takes?** It doesn't, so a quick version
   can run out of time behind a slow comparison. The alternative is to put all output on disk first.
-- **Should an example be cut short?** It lists every change in its record, so a long JSON array
-  whose items shifted takes a line for each item.
 
 ## Rules that must always hold
 1. Every output record is counted once: as matched, as changed, or as found on one side only.
@@ -32,6 +30,7 @@
 6. The same two outputs give the same counts, however their timing falls.
 7. When the comparison ends, nothing that it started is still running, and no file is left behind.
 8. If a field that I named was never seen, nothing that `*` excused leads to exit code 0.
+9. An example's shown and left-out changes add up to all the changes in its record.
 
 ## Other rules
 - How a record is spelled isn't compared in CSV, TSV or JSON: quoting, escapes, the order of JSON
@@ -78,5 +77,7 @@
   this program to read its output.
 - A version's processes get one second to end after its shell has. Its standard error isn't
   compared, and the end of it is shown if the version ended abnormally.
+- For each part of its kind, such as `v[] increased`, an example shows the first three changes. They
+  go by field name and then position. One last line counts all the rest, as in `and 2 more changes`.
 - The report spells out invisible characters with a backslash, and doubles a real backslash.
 - SIGINT, SIGTERM and SIGHUP kill both versions, and no report is printed.

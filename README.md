@@ -99,6 +99,9 @@ aside, they have the same fields, and each new value is within its field's toler
   have the same type, and either they're equal once `case` and `space` are applied, or they're
   numbers within a declared limit, by exact arithmetic. Reading a number from its text, folding case
   and finding whitespace are only tested.
+- **An example loses count of no change.** The changes that it shows and the number that it leaves
+  out add up to all that it was given. Which three it shows of each sort, and printing them, are only
+  tested.
 - The comparison is always either finished, or waiting for a version whose output hasn't ended.
 
 The proofs are about runs that finish. That a run ends, and doesn't panic, isn't proved. They assume

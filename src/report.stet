@@ -184,7 +184,10 @@ fn kinds_text(totals: Tally, max_listed: Size) -> Text {
     text.add("  {entry.value.count.with_noun("record")}: {entry.key.map(change_name).join(", ")}\n")
     for example in entry.value.examples {
       text.add("    old line {example.old_line}, new line {example.new_line}\n")
-      for change in example.changes { text.add("      {change_text(change)}\n") }
+      for change in example.shown { text.add("      {change_text(change)}\n") }
+      if example.left_out > 0 {
+        text.add("      and {example.left_out.with_noun("more change")}\n")
+      }
     }
   }
 

@@ -12,11 +12,19 @@ pub data FieldChange { field: Text, how: How }
 // Changed records are of one kind if the same fields changed in the same ways.
 pub type Kind = List<FieldChange>
 
-pub data Example { old_line: Int, new_line: Int, changes: List<Change> }
+pub type Example {
+  pub readonly old_line: Int,
+  pub readonly new_line: Int,
+  pub readonly shown: List<Change>,  // the first few changes for each part of its kind
+  pub readonly left_out: Int,
+}
+
 pub data Group { count: Int = 0, examples: List<Example> = [] }
 
 // Scattered changes to n fields can make 2^n kinds, so memory needs a limit on how many are kept.
 const default_max_kinds = 10_000
+
+const max_shown_per_part = 3
 
 pub type Tally {
   max_examples: Size,
@@ -60,9 +68,7 @@ pub fn Tally.add_pair(edit self, was: Record, now: Record, take found: List<Chan
 
   edit group = @kinds.get_or_insert(kind, Group {})
   group.count += 1
-  if group.examples.size < @max_examples {
-    group.examples.push(Example { old_line: was.line, new_line: now.line, changes: found })
-  }
+  if group.examples.size < @max_examples { group.examples.push(Example(was.line, now.line, found)) }
 }
 
 // `tolerated` is how many of them needed a tolerance.
@@ -84,9 +90,27 @@ pub fn Tally.add_one_sided(edit self, side: Side, record: Record) {
   }
 }
 
+fn Example.new(old_line: Int, new_line: Int, found: [Change]) -> Example {
+  // Every change is either shown or counted.
+  claim result.shown.size + result.left_out == found.size
+  claim every change in result.shown { found.has(change) }
+
+  var example = Example { old_line, new_line, shown: [], left_out: 0 }
+  var seen = Map<FieldChange, Int>()
+  for change in found {
+    edit count = seen.get_or_insert(part_of(change), 0)
+    count += 1
+    if count <= max_shown_per_part { example.shown.push(change) } else { example.left_out += 1 }
+  }
+
+  example
+}
+
+fn part_of(change: Change) -> FieldChange { FieldChange { field: change.field, how: change.how() } }
+
 // It doesn't matter to the kind which of an array's items changed, or how many.
 fn kind_of(found: [Change]) -> Kind {
-  var kind = found.map(change => FieldChange { field: change.field, how: change.how() })
+  var kind = found.map(part_of)
   kind.sort_by(part => (part.field[..], Int(part.how)))
   kind.dedup()
   kind
