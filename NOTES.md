@@ -1,24 +1,12 @@
 # Notes
 
 ## Open questions about the spec
-- **Does order matter?** The spec speaks of finding its place again, so outputs are compared in
-  order. A record that moved counts once as only in old and once as only in new. To compare without
-  regard to order, end both commands with `| sort`.
-- **Is it abnormal to exit with 0 before the input has ended,** as `head` does? It's taken as normal.
-- **Should a failure in the middle of a command line count?** Only the last pipeline's status does,
-  as in bash, so `crash; cleanup` ends normally. Join the steps with `&&` to have them all count.
 - **Is a run inconclusive if `*` only excused a difference between the headers?** The ticket asks for
   a pair that matched within tolerance, but also that nothing that `*` excused leads to exit code 0
   when a named field was never seen. I followed the second, which is safer. So a column that moved
   under `-t '*=ignore' -t pirce=exact` gives 2, though every record is the same.
 - **Do `1` and `"1"` agree as a key's own value?** They're paired, and reported as a change of type,
   since a key's own field goes by its text. Below a key, types and array positions have to agree too.
-- **Does repeating data need the best possible alignment?** With more than one record's difference
-  in a repeating pattern, it may settle a period or so out of step. That adds to both one-sided
-  counts, and can pair a leftover record as changed. The alternative is a full diff, which has to
-  see to the pattern's end, and so can't keep to the lookahead.
-- **Should the timeout leave out the time that the comparison takes?** It doesn't, so a quick version
-  can run out of time behind a slow comparison. The alternative is to put all output on disk first.
 
 ## Rules that must always hold
 1. Every output record is counted once: as matched, as changed, or as found on one side only.
@@ -33,6 +21,12 @@
 9. An example's shown and left-out changes add up to all the changes in its record.
 
 ## Other rules
+- Order matters. A record that moved counts once as only in old and once as only in new. To compare
+  without regard to order, end both commands with `| sort`.
+- Exiting with 0 before the input has ended, as `head` does, is normal.
+- With more than one difference, alignment in repetitive data is a best effort. It may settle a
+  period or so out of step, which adds to both one-sided counts, and can pair a leftover record as
+  changed.
 - How a record is spelled isn't compared in CSV, TSV or JSON: quoting, escapes, the order of JSON
   members, and LF against CR LF. With `lines`, a CR is part of the line. No format minds a missing
   last line feed, and CSV and JSON skip a byte-order mark. In TSV, one makes the headers differ, but
@@ -73,8 +67,6 @@
   little to go by.
 - Only the first 10,000 kinds are kept apart, and later ones count among the "other kinds". The list
   by field has the same limit.
-- The timeout is by the clock, and includes time that a version spends waiting for its input, or for
-  this program to read its output.
 - A version's processes get one second to end after its shell has. Its standard error isn't
   compared, and the end of it is shown if the version ended abnormally.
 - For each part of its kind, such as `v[] increased`, an example shows the first three changes. They

@@ -39,7 +39,8 @@ Only in old: 1 record
 ```
 
 The input is a file or standard input. Each command is a bash line that reads standard input and
-writes records to standard output.
+writes records to standard output. Join a command's steps with `&&`, so that a failure in any of them
+counts: as in bash, `crash; cleanup` ends normally.
 
 | Option | |
 |-|-|
@@ -48,7 +49,7 @@ writes records to standard output.
 | `-t`, `--tolerance FIELD=RULE` | `0.01` (absolute), `0.5%` (of the old value), `case`, `space`, `ignore` or `exact`. Repeat it to combine rules. `*` covers the fields that no name covers |
 | `-k`, `--key FIELD` | Only pair records that agree on this field, and on all that's below it. It can be repeated. Without it, records are paired by how alike they are |
 | `--lookahead N` | The longest run of added or missing records to see across (20,000) |
-| `--timeout 10m` | Stop a version that's still running after this long |
+| `--timeout 10m` | Stop a version that's still running after this long by the clock. A slow comparison counts toward the timeout, since a version may wait for its output to be read, and so does slow input |
 | `--kinds N`, `--examples N` | How many kinds to list (10), and how many examples of each (3) |
 
 | Exit code | |
@@ -100,8 +101,8 @@ aside, they have the same fields, and each new value is within its field's toler
   numbers within a declared limit, by exact arithmetic. Reading a number from its text, folding case
   and finding whitespace are only tested.
 - **An example loses count of no change.** The changes that it shows and the number that it leaves
-  out add up to all that it was given. Which three it shows of each sort, and printing them, are only
-  tested.
+  out add up to all that it was given. That it's given all of its record's changes, which ones it
+  shows, and printing them, are only tested.
 - The comparison is always either finished, or waiting for a version whose output hasn't ended.
 
 The proofs are about runs that finish. That a run ends, and doesn't panic, isn't proved. They assume

@@ -35,3 +35,7 @@ expect_exit 3 --old '(cat; exit 7) | cat' --new cat in
 expect_text out 'exited with 7'
 expect_exit 3 --old cat --new 'cat; sleep 60' --timeout 2s in
 expect_text out 'new: 100,000 records, ran out of time'
+
+# These end normally, though one stops reading early and a step of the other fails.
+expect_exit 0 --old 'head -n 1' --new 'false; sed -n 1p' in
+expect_exit 3 --old 'head -n 1' --new 'false && sed -n 1p' in
