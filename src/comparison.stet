@@ -63,6 +63,7 @@ pub type Comparison {
         == outputs.begin_the_same(@olds.history, @news.history, @tally.counts.matched)
   }
 
+  // A name is listed as unseen exactly until some record has a field that it covers.
   claim every name: Text {
     @unseen_fields.has(name) == (@tolerances.named_fields().has(name) and not @has_seen(name))
   }
@@ -324,6 +325,7 @@ fn Comparison.count_one_sided(edit self, old_count: Size, new_count: Size) {
   }
 
   for _ in 0..old_count {
+    // The counts stay true after each record, here and in the next loop.
     invariant @would_account(0, 0, 0)
 
     @tally.add_one_sided(:old_version, @olds.first())

@@ -236,6 +236,7 @@ fn Tolerances.name_above(self, field: Str) -> Str? {
 
   // Looking up every start of a huge name would take quadratic time.
   for size in reverse 0..min(field.size, @max_name_size + 1) {
+    // No nearer name has been passed over.
     invariant every other, _ in @by_name {
       if @naming.is_above(other, field) { other.size < size }
     }
