@@ -359,6 +359,7 @@ test "a key covers what's below it, and takes no rule from above" {
     refusal = run_command("{both} -f jsonl -k m -t m.at=ignore")
     expect refusal.exit_code == 2 and refusal.stdout == ""
     expect refusal.stderr.starts_with("oldnew: --key m:") and refusal.stderr.contains("m.at")
+    expect run_command("{both} -f jsonl -k m -t m.at=ignore -t m.at=exact").exit_code == 1
   })
 }
 
@@ -425,10 +426,13 @@ test "a JSON field is judged by the nearest name that covers it" (
 ) {
   mentions = drawn.first_items(4)
   keys = mentions.filter(each => each.rule is none).map(each => each.path(field))
-  is_refused = mentions.any(each => {
-    each.rule is some(:ignore | :numeric) and keys.any(key => leads_to(key, each.path(field)))
-  })
+  var loosened = List<List<Step>>()
+  for mention in mentions {
+    if mention.rule is some(:ignore | :numeric) { loosened.push(mention.path(field)) }
+    if mention.rule is some(:exact) { loosened.retain(path => path != mention.path(field)) }
+  }
 
+  is_refused = loosened.any(path => keys.any(key => leads_to(key, path)))
   covering = mentions.filter(each => leads_to(each.path(field), field))
   nearest = covering.filter(each => covering.all(other => other.depth <= each.depth))
   var is_excused = false
