@@ -1,12 +1,7 @@
 # Notes
 
 ## Open questions about the spec
-- **Is a run inconclusive if `*` only excused a difference between the headers?** The ticket asks for
-  a pair that matched within tolerance, but also that nothing that `*` excused leads to exit code 0
-  when a named field was never seen. I followed the second, which is safer. So a column that moved
-  under `-t '*=ignore' -t pirce=exact` gives 2, though every record is the same.
-- **Do `1` and `"1"` agree as a key's own value?** They're paired, and reported as a change of type,
-  since a key's own field goes by its text. Below a key, types and array positions have to agree too.
+None.
 
 ## Rules that must always hold
 1. Every output record is counted once: as matched, as changed, or as found on one side only.
@@ -19,10 +14,20 @@
 7. When the comparison ends, nothing that it started is still running, and no file is left behind.
 8. If a field that I named was never seen, nothing that `*` excused leads to exit code 0.
 9. An example's shown and left-out changes add up to all the changes in its record.
+10. With `--any-order`, shuffling the records of either output changes neither the four counts, nor
+    the number within tolerance, nor the exit code.
+11. With `--any-order`, exit code 0 means that each record has a matching partner of its own.
+12. With `--any-order`, if no key repeats within a version, two records with the same key are paired.
 
 ## Other rules
-- Order matters. A record that moved counts once as only in old and once as only in new. To compare
-  without regard to order, end both commands with `| sort`.
+- Order matters, unless `--any-order` is given. A record that moved counts once as only in old and
+  once as only in new.
+- `--any-order` with no key refuses a numeric tolerance on any name or on `*`, even for a field that's
+  also ignored. One that a later `exact` cancelled doesn't count.
+- With `--any-order`, a record that has no key field gets nothing from a numeric tolerance, and isn't
+  counted in the warning about repeated keys.
+- A difference between the headers that `*` hid makes a run with an unseen name inconclusive, even if
+  every record is the same.
 - Exiting with 0 before the input has ended, as `head` does, is normal.
 - With more than one difference, alignment in repetitive data is a best effort. It may settle a
   period or so out of step, which adds to both one-sided counts, and can pair a leftover record as
@@ -54,6 +59,8 @@
 - A field whose name has `=` in it can't have a rule of its own.
 - A key, or a field below one, may have `case` or `space`, and stays part of the key. Ignoring it or
   giving it a numeric tolerance is refused. A key takes no rule from `*`, or from a name above it.
+- As a key's own value, `1` pairs with `"1"`, and is a change of type. Below a key, types and array
+  positions have to agree too.
 - `(value)` and `(unparsed)` have nothing below them.
 - A record has a named field if it has any field that the name covers.
 - `tags[]=ignore` still reports an array that became empty. `tags=ignore` doesn't.
@@ -66,7 +73,7 @@
 - After a gap longer than the lookahead, records may be paired wrongly. The report warns when it had
   little to go by.
 - Only the first 10,000 kinds are kept apart, and later ones count among the "other kinds". The list
-  by field has the same limit.
+  by field has the same limit. With `--any-order`, the first are those with the earliest old lines.
 - A version's processes get one second to end after its shell has. Its standard error isn't
   compared, and the end of it is shown if the version ended abnormally.
 - For each part of its kind, such as `v[] increased`, an example shows the first three changes. They
