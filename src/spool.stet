@@ -53,6 +53,6 @@ pub fn Spool.pop(edit self) -> List<u8>? {
 }
 
 // The file is removed before anything is written to it, so no data outlives even a kill.
-fn nameless_file() -> io.File {
+pub fn nameless_file() -> io.File {
   io.with_temp_folder(folder => io.create_new("{folder}/spool", replacing: none))
 }
