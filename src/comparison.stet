@@ -78,10 +78,6 @@ pub spec fn Comparison.has_seen(self, name: Str) -> Bool {
     or (any record in @news.history { @tolerances.naming.is_in(name, record) })
 }
 
-pub spec fn Comparison.lacks_a_named_field(self) -> Bool {
-  any name in @tolerances.named_fields() { not @has_seen(name) }
-}
-
 spec fn Comparison.is_on_course(self, likeness: Likeness) -> Bool {
   counts = @tally.counts
   if counts.changed != 0 { return false }

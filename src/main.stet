@@ -50,8 +50,8 @@ fn compare(options: Options) -> u8 {
   claim if result == 0 {
     any runner.run returned outcome {
       outcome.shows_equivalence()
-        and outcome.comparison.tolerances.are_declared_by(options.tolerance, options.key)
-        and outcome.comparison.tolerances.naming == options.format.naming()
+        and outcome.findings.tolerances.are_declared_by(options.tolerance, options.key)
+        and outcome.findings.tolerances.naming == options.format.naming()
     }
   }
 
@@ -60,7 +60,7 @@ fn compare(options: Options) -> u8 {
     any runner.run returned outcome {
       outcome.needs_no_excuse() or every name: Text {
         if tolerances.is_declared(name, options.tolerance, options.key) {
-          outcome.comparison.has_seen(name)
+          outcome.findings.has_seen(name)
         }
       }
     }

@@ -4,7 +4,7 @@ import system
 import unicode
 import unix
 import ./changes { Change }
-import ./comparison { Comparison }
+import ./findings { Findings }
 import ./json_fields
 import ./outputs
 import ./records { Record, Value }
@@ -14,45 +14,39 @@ import ./verdict { Ending, Verdict }
 // What's known of a version apart from its records. `errors` is the end of its standard error.
 pub data Run { ending: Ending, header: List<Text>? = none, errors: List<u8> = [] }
 
-pub data Outcome { old_run: Run, new_run: Run, comparison: Comparison }
+pub data Outcome { old_run: Run, new_run: Run, findings: Findings }
 
 // Both versions exited with 0, and their whole outputs match record for record.
 pub spec fn Outcome.shows_equivalence(self) -> Bool {
   @old_run.ending is :exited(0)
     and @new_run.ending is :exited(0)
     and @has_same_header()
-    and @comparison.olds.has_ended
-    and @comparison.news.has_ended
-    and outputs.all_match(
-      @comparison.olds.history, @comparison.news.history, @comparison.tolerances,
-    )
+    and outputs.all_match(@findings.olds, @findings.news, @findings.tolerances)
 }
 
 // Outputs that match have the very same fields, and "*" hides no difference between their headers.
 pub spec fn Outcome.needs_no_excuse(self) -> Bool {
-  (olds, news) = (@comparison.olds, @comparison.news)
-  outputs.begin_the_same(olds.history, news.history, olds.received)
+  outputs.begin_the_same(@findings.olds, @findings.news, @findings.olds.size)
     and @columns_despite_wildcard(@old_run) == @columns_despite_wildcard(@new_run)
 }
 
 pub fn Outcome.verdict(self) -> Verdict {
-  proved require @comparison.is_finished()
   claim (result is :equivalent | :unseen_field) == @shows_equivalence()
   claim (result is :unseen_field)
     == (@shows_equivalence()
-      and @comparison.tolerances.has_wildcard
-      and @comparison.lacks_a_named_field()
+      and @findings.tolerances.has_wildcard
+      and @findings.lacks_a_named_field()
       and not @needs_no_excuse())
   claim if result is :equivalent {
     @old_run.ending is :exited(0)
       and @new_run.ending is :exited(0)
-      and @comparison.tally.counts == Counts { matched: @comparison.tally.counts.matched }
+      and @findings.tally.counts == Counts { matched: @findings.tally.counts.matched }
   }
 
   verdict.judge(
     @old_run.ending,
     @new_run.ending,
-    @comparison.tally.counts,
+    @findings.tally.counts,
     @has_same_header(),
     @is_in_doubt(),
   )
@@ -60,9 +54,9 @@ pub fn Outcome.verdict(self) -> Verdict {
 
 // A name that was never seen may be a misspelling of a field that "*" has excused.
 fn Outcome.is_in_doubt(self) -> Bool {
-  @comparison.tolerances.has_wildcard
-    and not @comparison.unseen_fields.is_empty()
-    and (@comparison.tally.tolerated > 0
+  @findings.tolerances.has_wildcard
+    and not @findings.unseen_fields.is_empty()
+    and (@findings.tally.tolerated > 0
       or @columns_despite_wildcard(@old_run) != @columns_despite_wildcard(@new_run))
 }
 
@@ -71,24 +65,22 @@ fn Outcome.has_same_header(self) -> Bool {
 }
 
 fn Outcome.compared_columns(self, run: Run) -> List<Text> {
-  (run.header else []).filter(name => not @comparison.tolerances.for_field(name).is_ignored)
+  (run.header else []).filter(name => not @findings.tolerances.for_field(name).is_ignored)
 }
 
 // Leaves out only the columns that are ignored by name.
 fn Outcome.columns_despite_wildcard(self, run: Run) -> List<Text> {
-  declared = @comparison.tolerances
+  declared = @findings.tolerances
   named = declared.named_fields()
   (run.header else []).filter(name => not (named.has(name) and declared.for_field(name).is_ignored))
 }
 
 pub fn Outcome.text(self, max_listed: Size) -> Text {
-  proved require @comparison.is_finished()
-
-  totals = @comparison.tally
+  totals = @findings.tally
   sections = [
     headline(@verdict()),
-    run_text("old", @old_run, @comparison.olds.received)
-      + run_text("new", @new_run, @comparison.news.received),
+    run_text("old", @old_run, @findings.old_count())
+      + run_text("new", @new_run, @findings.new_count()),
     counts_text(totals),
     @unseen_text(),
     @guess_text(),
@@ -156,13 +148,11 @@ fn count_table(rows: [(Int, Text)]) -> Text {
 }
 
 fn Outcome.unseen_text(self) -> Text {
-  @comparison.unseen_fields
-    .map(name => "Warning: no record has the field {quoted(name)}.\n")
-    .join("")
+  @findings.unseen_fields.map(name => "Warning: no record has the field {quoted(name)}.\n").join("")
 }
 
 fn Outcome.guess_text(self) -> Text {
-  (old_line, new_line) = @comparison.first_guess else return ""
+  (old_line, new_line) = @findings.first_guess else return ""
   "Warning: from old line {old_line} and new line {new_line}, the outputs had too little in common\n"
     + "to be sure of the alignment. If a long run is missing there, raise --lookahead.\n"
 }

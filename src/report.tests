@@ -1,3 +1,4 @@
+import ./comparison { Comparison }
 import ./samples { declared, record }
 
 const normal = Run { ending: :exited(0) }
@@ -6,7 +7,7 @@ fn outcome(olds: [Str], news: [Str], rules: [Str] = []) -> Outcome {
   var compared = Comparison(declared(rules), 100, 1)
   compared.add(:old_version, List.filled_by(olds.size, at => record(olds[at], at + 1)), true)
   compared.add(:new_version, List.filled_by(news.size, at => record(news[at], at + 1)), true)
-  Outcome { old_run: normal, new_run: normal, comparison: compared }
+  Outcome { old_run: normal, new_run: normal, findings: Findings.of(compared) }
 }
 
 test "the commonest kinds come first, and the rest are summed up" {
@@ -145,7 +146,7 @@ test "an example shows three changes of each part, in order, and counts all the 
   var compared = Comparison(declared([]), 100, 1)
   compared.add(:old_version, [arrays_record(lists, _ => "5")], true)
   compared.add(:new_version, [arrays_record(lists, made => made.text)], true)
-  text = Outcome { old_run: normal, new_run: normal, comparison: compared }.text(1)
+  text = Outcome { old_run: normal, new_run: normal, findings: Findings.of(compared) }.text(1)
   expect text.lines().filter_map(line => line.strip_prefix("      ")).join("\n")
     == expected.join("\n")
 }

@@ -4,6 +4,7 @@ import io
 import tasks
 import ./comparison { Comparison }
 import ./decoder { Layout }
+import ./findings { Findings }
 import ./report { Outcome }
 import ./tally { Side }
 import ./version { Version }
@@ -18,8 +19,7 @@ const max_queued_bytes = 256 << 10
 // of the input for all of it. An `io.Error` is from a temporary file.
 pub fn run(setup: Setup, take input: io.Reader, take compared: Comparison) -> Outcome {
   claim if succeeds {
-    result.comparison.is_finished()
-      and identical(result.comparison.tolerances, (old compared).tolerances)
+    identical(result.findings.tolerances, (old compared).tolerances)
   }
 
   var running = Children<Side>.new(max_queued_bytes)
@@ -32,7 +32,11 @@ pub fn run(setup: Setup, take input: io.Reader, take compared: Comparison) -> Ou
     fail e
   }
 
-  Outcome { old_run: versions[0].run(), new_run: versions[1].run(), comparison: compared }
+  Outcome {
+    old_run: versions[0].run(),
+    new_run: versions[1].run(),
+    findings: Findings.of(compared),
+  }
 }
 
 fn run_to_end(

@@ -1,0 +1,79 @@
+// What a comparison found, apart from how it went about pairing the records.
+import ./comparison { Comparison }
+import ./outputs { totals_of }
+import ./records { Record }
+import ./tally { Counts, Tally }
+import ./tolerances { Tolerances }
+
+pub type Findings {
+  pub readonly tolerances: Tolerances,
+  pub readonly tally: Tally,
+  // The fields that have a tolerance or are keys, and that no record has had.
+  pub readonly unseen_fields: List<Text>,
+  // The old and new lines at which the alignment first had to be guessed.
+  pub readonly first_guess: (Int, Int)? = none,
+  // The records that were counted.
+  pub readonly olds: ProofOnly<List<Record>> = proof_only([]),
+  pub readonly news: ProofOnly<List<Record>> = proof_only([]),
+}
+  // Every record is counted once, and the counts are true of them.
+  claim @olds.size == @tally.counts.matched + @tally.counts.changed + @tally.counts.old_only
+  claim @news.size == @tally.counts.matched + @tally.counts.changed + @tally.counts.new_only
+  claim totals_of(@tally.counts).account_for(@olds, @news, @tolerances)
+
+  // No difference is counted exactly when the outputs match record for record.
+  claim @has_only_matches() == outputs.all_match(@olds, @news, @tolerances)
+
+  // Where the outputs match, no pair is within tolerance exactly when none needs to be.
+  claim if @has_only_matches() {
+    @tally.tolerated >= 0
+      and (@tally.tolerated == 0) == outputs.begin_the_same(@olds, @news, @olds.size)
+  }
+
+  claim every name: Text {
+    @unseen_fields.has(name) == (@tolerances.named_fields().has(name) and not @has_seen(name))
+  }
+
+pub spec fn Findings.has_only_matches(self) -> Bool {
+  @tally.counts == Counts { matched: @tally.counts.matched }
+}
+
+// Whether any record of either version has a field that this name covers.
+pub spec fn Findings.has_seen(self, name: Str) -> Bool {
+  (any record in @olds { @tolerances.naming.is_in(name, record) })
+    or (any record in @news { @tolerances.naming.is_in(name, record) })
+}
+
+pub spec fn Findings.lacks_a_named_field(self) -> Bool {
+  any name in @tolerances.named_fields() { not @has_seen(name) }
+}
+
+pub fn Findings.of(take compared: Comparison) -> Findings {
+  proved require compared.is_finished()
+  claim identical(result.tolerances, (old compared).tolerances)
+
+  // They're about the two whole outputs.
+  claim (old compared).olds.has_ended and result.olds == (old compared).olds.history
+  claim (old compared).news.has_ended and result.news == (old compared).news.history
+
+  Findings {
+    olds: proof_only(compared.olds.history),
+    news: proof_only(compared.news.history),
+    tolerances: compared.tolerances,
+    tally: compared.tally,
+    unseen_fields: compared.unseen_fields,
+    first_guess: compared.first_guess,
+  }
+}
+
+pub fn Findings.old_count(self) -> Int {
+  claim result == @olds.size
+
+  @tally.counts.matched + @tally.counts.changed + @tally.counts.old_only
+}
+
+pub fn Findings.new_count(self) -> Int {
+  claim result == @news.size
+
+  @tally.counts.matched + @tally.counts.changed + @tally.counts.new_only
+}
