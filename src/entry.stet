@@ -45,3 +45,10 @@ pub fn Entry.record(take self) -> Record {
   fields = bytes.try_decode<List<Field>>(encoded) else panic("they were encoded")
   Record.new(@line, take @text, fields)
 }
+
+pub fn Entry.has_fields_of(self, other: Entry) -> Bool {
+  @essence == other.essence and @spelling == other.spelling
+}
+
+// Puts it in a form that sorts by its line.
+pub fn Entry.by_line(take self) -> (Int, Entry) { (@line, self) }

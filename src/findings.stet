@@ -1,8 +1,9 @@
 // What a comparison found, apart from how it went about pairing the records.
+import ./changes
 import ./comparison { Comparison }
 import ./outputs { totals_of }
 import ./records { Record }
-import ./tally { Counts, Tally }
+import ./tally { Counts, Side, Tally }
 import ./tolerances { Tolerances }
 
 pub type Findings {
@@ -12,17 +13,20 @@ pub type Findings {
   pub readonly unseen_fields: List<Text>,
   // The old and new lines at which the alignment first had to be guessed.
   pub readonly first_guess: (Int, Int)? = none,
-  // The records that were counted.
+  pub readonly unpaired: Int = 0,  // the records that are one-sided because their key repeats
+  // The records in the order in which they were counted, and whether they arrived in that order.
   pub readonly olds: ProofOnly<List<Record>> = proof_only([]),
   pub readonly news: ProofOnly<List<Record>> = proof_only([]),
+  pub readonly is_in_order: ProofOnly<Bool> = proof_only(false),
 }
   // Every record is counted once, and the counts are true of them.
   claim @olds.size == @tally.counts.matched + @tally.counts.changed + @tally.counts.old_only
   claim @news.size == @tally.counts.matched + @tally.counts.changed + @tally.counts.new_only
   claim totals_of(@tally.counts).account_for(@olds, @news, @tolerances)
 
-  // No difference is counted exactly when the outputs match record for record.
-  claim @has_only_matches() == outputs.all_match(@olds, @news, @tolerances)
+  // With no difference counted, every record matches its partner. In order, the converse holds too.
+  claim if @has_only_matches() { outputs.all_match(@olds, @news, @tolerances) }
+  claim if @is_in_order and outputs.all_match(@olds, @news, @tolerances) { @has_only_matches() }
 
   // Where the outputs match, no pair is within tolerance exactly when none needs to be.
   claim if @has_only_matches() {
@@ -50,7 +54,7 @@ pub spec fn Findings.lacks_a_named_field(self) -> Bool {
 
 pub fn Findings.of(take compared: Comparison) -> Findings {
   proved require compared.is_finished()
-  claim identical(result.tolerances, (old compared).tolerances)
+  claim identical(result.tolerances, (old compared).tolerances) and result.is_in_order
 
   // They're about the two whole outputs.
   claim (old compared).olds.has_ended and result.olds == (old compared).olds.history
@@ -59,12 +63,38 @@ pub fn Findings.of(take compared: Comparison) -> Findings {
   Findings {
     olds: proof_only(compared.olds.history),
     news: proof_only(compared.news.history),
+    is_in_order: proof_only(true),
     tolerances: compared.tolerances,
     tally: compared.tally,
     unseen_fields: compared.unseen_fields,
     first_guess: compared.first_guess,
   }
 }
+
+// Begins with no records, for a caller that pairs them itself.
+pub fn Findings.new(take tolerances: Tolerances, max_examples: Size) -> Findings {
+  Findings { unseen_fields: tolerances.named_fields(), tolerances, tally: Tally(max_examples) }
+}
+
+// Whether the pair matches is decided here, whatever brought the two together.
+pub fn Findings.add_pair(edit self, was: Record, now: Record) {
+  naming = @tolerances.naming
+  @unseen_fields.retain(name => not naming.is_in(name, was) and not naming.is_in(name, now))
+  @tally.add_pair(was, now, changes.between(was, now, @tolerances))
+  @olds = proof_only(@olds + [was])
+  @news = proof_only(@news + [now])
+}
+
+pub fn Findings.add_one_sided(edit self, side: Side, record: Record) {
+  @unseen_fields.retain(name => not @tolerances.naming.is_in(name, record))
+  @tally.add_one_sided(side, record)
+  match side {
+    :old_version => @olds = proof_only(@olds + [record])
+    :new_version => @news = proof_only(@news + [record])
+  }
+}
+
+pub fn Findings.add_unpaired(edit self, count: Int) { @unpaired += count }
 
 pub fn Findings.old_count(self) -> Int {
   claim result == @olds.size
