@@ -8,6 +8,8 @@ import system
 import ./backlog { Lookahead }
 import ./comparison { Comparison }
 import ./decoder { Format, Layout }
+import ./pairing { Pairing }
+import ./pool { Pool }
 import ./report { Outcome }
 import ./runner
 import ./tolerances { InexactKey, Tolerances, UnknownRule }
@@ -21,6 +23,7 @@ data Options {
   new_command: Text,        // the new version
   format: Format = :lines,  // how both versions write their records
   no_header: Bool,          // CSV or TSV output has no header, so fields go by number
+  any_order: Bool,          // pair records however far apart they are
   key: List<Text>,          // only pair records that agree on this field
   // RULE is 0.01, 0.5%, case, space, ignore or exact; FIELD may be *
   tolerance: List<(Text, Text)>,
@@ -50,6 +53,7 @@ fn compare(options: Options) -> u8 {
   claim if result == 0 {
     any runner.run returned outcome {
       outcome.shows_equivalence()
+        and outcome.findings.is_in_order == not options.any_order
         and outcome.findings.tolerances.are_declared_by(options.tolerance, options.key)
         and outcome.findings.tolerances.naming == options.format.naming()
     }
@@ -77,6 +81,10 @@ fn compare(options: Options) -> u8 {
     }
   }
 
+  if options.any_order and options.key.is_empty() and declared.has_numeric() {
+    return trouble("--any-order needs a --key to pair records under a numeric tolerance")
+  }
+
   setup = runner.Setup {
     old_command: options.old_command,
     new_command: options.new_command,
@@ -85,7 +93,12 @@ fn compare(options: Options) -> u8 {
   }
 
   input = io.reader_or_stdin(options.input?.path()) catch e { return trouble("{e}") }
-  compared = Comparison(declared, options.lookahead, options.examples)
+  compared: Pairing = if options.any_order {
+    :any_order(Pool(declared, options.examples))
+  } else {
+    :in_order(Comparison(declared, options.lookahead, options.examples))
+  }
+
   outcome = runner.run(setup, input, compared) catch e {
     return match e {
       runner.Trouble(:unreadable_input(cause)) => trouble("can't read the input: {cause}")

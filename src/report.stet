@@ -16,12 +16,14 @@ pub data Run { ending: Ending, header: List<Text>? = none, errors: List<u8> = []
 
 pub data Outcome { old_run: Run, new_run: Run, findings: Findings }
 
-// Both versions exited with 0, and their whole outputs match record for record.
+// Both versions exited with 0, and their whole outputs match record for record. In any order,
+// that's record for partner, so they must all have been paired.
 pub spec fn Outcome.shows_equivalence(self) -> Bool {
   @old_run.ending is :exited(0)
     and @new_run.ending is :exited(0)
     and @has_same_header()
     and outputs.all_match(@findings.olds, @findings.news, @findings.tolerances)
+    and (@findings.is_in_order or @findings.has_only_matches())
 }
 
 // Outputs that match have the very same fields, and "*" hides no difference between their headers.
@@ -83,6 +85,7 @@ pub fn Outcome.text(self, max_listed: Size) -> Text {
       + run_text("new", @new_run, @findings.new_count()),
     counts_text(totals),
     @unseen_text(),
+    @unpaired_text(),
     @guess_text(),
     @header_text(),
     kinds_text(totals, max_listed),
@@ -149,6 +152,11 @@ fn count_table(rows: [(Int, Text)]) -> Text {
 
 fn Outcome.unseen_text(self) -> Text {
   @findings.unseen_fields.map(name => "Warning: no record has the field {quoted(name)}.\n").join("")
+}
+
+fn Outcome.unpaired_text(self) -> Text {
+  if @findings.unpaired == 0 { return "" }
+  "Warning: {@findings.unpaired.with_noun("record")} couldn't be paired, since their key repeats.\n"
 }
 
 fn Outcome.guess_text(self) -> Text {

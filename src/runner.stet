@@ -2,9 +2,8 @@
 import children { Children }
 import io
 import tasks
-import ./comparison { Comparison }
 import ./decoder { Layout }
-import ./findings { Findings }
+import ./pairing { Pairing }
 import ./report { Outcome }
 import ./tally { Side }
 import ./version { Version }
@@ -17,9 +16,10 @@ const max_queued_bytes = 256 << 10
 
 // If it fails, both versions are killed before their input is closed, so that neither takes a part
 // of the input for all of it. An `io.Error` is from a temporary file.
-pub fn run(setup: Setup, take input: io.Reader, take compared: Comparison) -> Outcome {
+pub fn run(setup: Setup, take input: io.Reader, take compared: Pairing) -> Outcome {
   claim if succeeds {
-    identical(result.findings.tolerances, (old compared).tolerances)
+    identical(result.findings.tolerances, (old compared).tolerances())
+      and result.findings.is_in_order == (old compared is :in_order(_))
   }
 
   var running = Children<Side>.new(max_queued_bytes)
@@ -32,21 +32,18 @@ pub fn run(setup: Setup, take input: io.Reader, take compared: Comparison) -> Ou
     fail e
   }
 
-  Outcome {
-    old_run: versions[0].run(),
-    new_run: versions[1].run(),
-    findings: Findings.of(compared),
-  }
+  Outcome { old_run: versions[0].run(), new_run: versions[1].run(), findings: compared.findings() }
 }
 
 fn run_to_end(
   edit running: Children<Side>,
   edit versions: [Version],
   edit input: io.Reader,
-  edit compared: Comparison,
+  edit compared: Pairing,
 ) {
   claim if succeeds { compared.is_finished() }
-  claim identical(compared.tolerances, old compared.tolerances)
+  claim identical(compared.tolerances(), old compared.tolerances())
+  claim (compared is :in_order(_)) == (old compared is :in_order(_))
 
   var has_input_ended = false
   while not compared.is_finished() {
@@ -93,7 +90,7 @@ fn handle(edit versions: [Version], take event: children.Event<Side>) {
   }
 }
 
-fn compare_output(edit versions: [Version], edit compared: Comparison) {
+fn compare_output(edit versions: [Version], edit compared: Pairing) {
   loop {
     if not tasks.yield_now() { fail Trouble.interrupted }
     if not (versions[0].pass_output(edit compared) or versions[1].pass_output(edit compared)) {

@@ -215,6 +215,10 @@ spec fn Tolerance.is_lenient(self) -> Bool {
 
 pub fn Tolerances.named_fields(self) -> List<Text> { @by_name.keys() }
 
+pub fn Tolerances.has_numeric(self) -> Bool {
+  @for_other_fields.is_numeric() or @by_name.any((_, tolerance) => tolerance.is_numeric())
+}
+
 pub fn Tolerances.for_field(self, field: Str) -> read Tolerance {
   if @by_name.get(field) is some(own) { return own }
   if @name_above(field) is some(name) { return @by_name[name] }

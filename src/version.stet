@@ -3,8 +3,8 @@
 import children { Children }
 import exec
 import streams
-import ./comparison { Comparison }
 import ./decoder { Decoder, Layout }
+import ./pairing { Pairing }
 import ./report { Run }
 import ./spool { Spool }
 import ./tally { Side }
@@ -109,7 +109,7 @@ fn ending_of(run: exec.RunResult) -> Ending {
 }
 
 // Moves a little output on its way. Returns false if there's none, or it isn't needed yet.
-pub fn Version.pass_output(edit self, edit compared: Comparison) -> Bool {
+pub fn Version.pass_output(edit self, edit compared: Pairing) -> Bool {
   if not compared.needs(@side) { return false }
   found = @decoder.next_records()
   if not found.is_empty() {
