@@ -1,6 +1,6 @@
 // A record in a form that sorts next to the records that it can be paired with.
 import bytes { Bytes }
-import ./records { Field, Record, Value }
+import ./records { Field, Record, Value, ValueType }
 import ./tolerances { Tolerances }
 
 // The first three parts are encoded lists of fields, and not hashes, so no two can collide. Entries
@@ -32,9 +32,9 @@ pub fn Entry.new(record: Record, tolerances: Tolerances) -> Entry {
   }
 
   Entry {
-    key: if key.is_empty() { [] } else { bytes.encode(key) },
-    essence: bytes.encode(essence),
-    spelling: if essence == record.fields { [] } else { bytes.encode(record.fields) },
+    key: if key.is_empty() { [] } else { encode(key) },
+    essence: encode(essence),
+    spelling: if essence == record.fields { [] } else { encode(record.fields) },
     line: record.line,
     text: record.text,
   }
@@ -42,7 +42,7 @@ pub fn Entry.new(record: Record, tolerances: Tolerances) -> Entry {
 
 pub fn Entry.record(take self) -> Record {
   encoded = if @spelling.is_empty() { @essence[..] } else { @spelling[..] }
-  fields = bytes.try_decode<List<Field>>(encoded) else panic("they were encoded")
+  fields = decode(encoded)
   Record.new(@line, take @text, fields)
 }
 
@@ -52,3 +52,17 @@ pub fn Entry.has_fields_of(self, other: Entry) -> Bool {
 
 // Puts it in a form that sorts by its line.
 pub fn Entry.by_line(take self) -> (Int, Entry) { (@line, self) }
+
+// A tuple takes much less room than a `Field`, whose parts would each be written with a name.
+fn encode(fields: [Field]) -> List<u8> {
+  bytes.encode(fields.map(field => {
+    (field.name[..], field.indexes, field.value.text[..], Int(field.value.value_type))
+  }))
+}
+
+fn decode(encoded: [u8]) -> List<Field> {
+  parts = bytes.try_decode<List<(Str, List<Int>, Str, Int)>>(encoded) else panic("it was encoded")
+  parts.map(((name, indexes, text, value_type)) => {
+    Field { name, indexes, value: Value { text, value_type: ValueType.all[value_type] } }
+  })
+}

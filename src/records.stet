@@ -1,5 +1,4 @@
 // What both versions' outputs are turned into, whatever their format.
-import bytes { Bytes }
 
 // Only JSON has types. In the other formats, every value is text.
 pub type ValueType = text | number | boolean | null | empty_container
@@ -9,8 +8,6 @@ pub data Value { text: Text, value_type: ValueType = :text }
 // Fields are compared, grouped and given tolerances by `name`, such as "items[].price". Inside a
 // JSON array, `indexes` says which item this is.
 pub data Field { name: Text, value: Value, indexes: List<Int> = [] }
-
-pub Field is Bytes
 
 // The only field of a record that doesn't fit the format.
 pub const unparsed = "(unparsed)"
