@@ -32,7 +32,11 @@ pub fn run(setup: Setup, take input: io.Reader, take compared: Pairing) -> Outco
     fail e
   }
 
-  Outcome { old_run: versions[0].run(), new_run: versions[1].run(), findings: compared.findings() }
+  findings = compared.findings() catch io.Error { reason: :canceled, .. } {
+    fail Trouble.interrupted
+  }
+
+  Outcome { old_run: versions[0].run(), new_run: versions[1].run(), findings }
 }
 
 fn run_to_end(
