@@ -23,6 +23,9 @@ pub type Findings {
   claim @olds.size == @tally.counts.matched + @tally.counts.changed + @tally.counts.old_only
   claim @news.size == @tally.counts.matched + @tally.counts.changed + @tally.counts.new_only
   claim totals_of(@tally.counts).account_for(@olds, @news, @tolerances)
+  claim if not @is_in_order {
+    @tally.counts.changed >= 0 and @tally.counts.old_only >= 0 and @tally.counts.new_only >= 0
+  }
 
   // With no difference counted, every record matches its partner. In order, the converse holds too.
   claim if @has_only_matches() { outputs.all_match(@olds, @news, @tolerances) }
@@ -37,6 +40,10 @@ pub type Findings {
   claim every name: Text {
     @unseen_fields.has(name) == (@tolerances.named_fields().has(name) and not @has_seen(name))
   }
+
+pub spec fn Findings.size(self, side: Side) -> Int {
+  if side is :old_version { @olds.size } else { @news.size }
+}
 
 pub spec fn Findings.has_only_matches(self) -> Bool {
   @tally.counts == Counts { matched: @tally.counts.matched }
@@ -78,6 +85,9 @@ pub fn Findings.new(take tolerances: Tolerances, max_examples: Size) -> Findings
 
 // Whether the pair matches is decided here, whatever brought the two together.
 pub fn Findings.add_pair(edit self, was: Record, now: Record) {
+  proved require not @is_in_order
+  claim @olds == old @olds + [was] and @news == old @news + [now]
+
   naming = @tolerances.naming
   @unseen_fields.retain(name => not naming.is_in(name, was) and not naming.is_in(name, now))
   @tally.add_pair(was, now, changes.between(was, now, @tolerances))
@@ -86,6 +96,10 @@ pub fn Findings.add_pair(edit self, was: Record, now: Record) {
 }
 
 pub fn Findings.add_one_sided(edit self, side: Side, record: Record) {
+  proved require not @is_in_order
+  claim @olds == if side is :old_version { old @olds + [record] } else { old @olds }
+  claim @news == if side is :new_version { old @news + [record] } else { old @news }
+
   @unseen_fields.retain(name => not @tolerances.naming.is_in(name, record))
   @tally.add_one_sided(side, record)
   match side {

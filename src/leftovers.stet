@@ -24,8 +24,19 @@ pub fn Leftovers.new(memory_limit: Size) -> Leftovers {
   }
 }
 
+// How many of one version's records it has.
+pub spec fn Leftovers.size(self, side: Side) -> Int {
+  @pairs.size + if side is :old_version { @olds.size() } else { @news.size() }
+}
+
+spec fn Pile.size(self) -> Int { Int(@held is not none) + @one_sided.size }
+
 // All the entries with one key have to be added one after another.
 pub fn Leftovers.add(edit self, side: Side, take entry: Entry) {
+  claim if succeeds {
+    every each: Side { @size(each) == (old self).size(each) + Int(each == side) }
+  }
+
   if entry.key != @key {
     @end_key()
     @key = entry.key
@@ -53,10 +64,22 @@ fn Leftovers.end_key(edit self) {
 }
 
 pub fn Leftovers.count_in(take self, edit found: Findings) {
+  proved require not found.is_in_order
+  claim if succeeds {
+    every side: Side {
+      found.size(side) == (old found).size(side) + (old self).size(side)
+    }
+  }
+
   @end_key()
   found.add_unpaired(@unpaired)
   var pairs = (take @pairs).sorted()
+  spec pair_count = pairs.size
   while pairs.size > 0 {
+    invariant every side: Side {
+      found.size(side) + pairs.size == (old found).size(side) + pair_count
+    }
+
     (_, was, now) = pairs.pop()
     found.add_pair(was.record(), now.record())
   }
@@ -76,6 +99,20 @@ fn Pile.end_key(edit self) {
 }
 
 fn Pile.count_in(take self, edit found: Findings, side: Side) {
+  proved require not found.is_in_order, @held is none
+  claim if succeeds {
+    every each: Side {
+      found.size(each) == (old found).size(each) + if each == side { (old self).size() } else { 0 }
+    }
+  }
+
   var entries = (take @one_sided).sorted()
-  while entries.size > 0 { found.add_one_sided(side, entries.pop().1.record()) }
+  while entries.size > 0 {
+    invariant every each: Side {
+      found.size(each)
+        == (old found).size(each) + if each == side { (old self).size() - entries.size } else { 0 }
+    }
+
+    found.add_one_sided(side, entries.pop().1.record())
+  }
 }

@@ -15,6 +15,10 @@ pub spec fn Pairing.tolerances(self) -> Tolerances {
   }
 }
 
+pub spec fn Pairing.is_set_up_as(self, other: Pairing) -> Bool {
+  identical(@tolerances(), other.tolerances()) and (self is :in_order(_)) == (other is :in_order(_))
+}
+
 // Whether it's waiting for this version.
 pub fn Pairing.needs(self, side: Side) -> Bool {
   match self {
@@ -26,6 +30,7 @@ pub fn Pairing.needs(self, side: Side) -> Bool {
 // `is_last` says that this version's output ends with these records.
 pub fn Pairing.add(edit self, side: Side, take records: List<Record>, is_last: Bool) {
   proved require @needs(side)
+  claim @is_set_up_as(old self)
 
   match edit self {
     :in_order(compared) => compared.add(side, records, is_last)
@@ -42,6 +47,15 @@ pub fn Pairing.is_finished(self) -> Bool {
 
 pub fn Pairing.findings(take self) -> Findings {
   proved require @is_finished()
+  claim if succeeds {
+    identical(result.tolerances, (old self).tolerances()) and match old self {
+      :in_order(compared) => result.is_in_order
+        and result.olds == compared.olds.history
+        and result.news == compared.news.history
+      :any_order(pooled) => not result.is_in_order
+        and every side: Side { result.size(side) == pooled.size(side) }
+    }
+  }
 
   match take self {
     :in_order(compared) => Findings.of(compared)

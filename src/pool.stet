@@ -34,8 +34,26 @@ pub fn Pool.new(
   }
 }
 
+// How many records this version has given.
+pub spec fn Pool.size(self, side: Side) -> Int {
+  if side is :old_version { @olds.size } else { @news.size }
+}
+
 // `is_last` says that this version's output ends with these records.
 pub fn Pool.add(edit self, side: Side, records: [Record], is_last: Bool) {
+  claim if succeeds {
+    every each: Side {
+      @size(each) == (old self).size(each) + if each == side { records.size } else { 0 }
+    }
+  }
+
+  // An output isn't taken as whole until the caller says so.
+  claim if succeeds {
+    every each: Side {
+      @needs(each) == ((old self).needs(each) and not (is_last and each == side))
+    }
+  }
+
   edit entries = if side is :old_version { @olds } else { @news }
   for record in records { entries.push(Entry(record, @tolerances)) }
   if is_last { @has_ended[Int(side)] = true }
@@ -47,19 +65,24 @@ pub fn Pool.is_finished(self) -> Bool { not @needs(:old_version) and not @needs(
 
 pub fn Pool.pair_up(take self) -> Findings {
   proved require @is_finished()
+  claim if succeeds {
+    identical(result.tolerances, (old self).tolerances) and not result.is_in_order
+  }
+
+  // As many records are counted as each version gave.
+  claim if succeeds {
+    every side: Side { result.size(side) == (old self).size(side) }
+  }
 
   var found = Findings(@tolerances, @max_examples), rest = Leftovers(@memory_limit)
   var olds = (take @olds).sorted(), news = (take @news).sorted()
   while olds.size > 0 or news.size > 0 {
-    var (alike_olds, alike_news) = match_identical(edit olds, edit news, edit found, @memory_limit)
+    // Each record has been counted, is left over, or is still to come.
+    invariant found.olds.size + rest.size(:old_version) + olds.size == old @olds.size
+    invariant found.news.size + rest.size(:new_version) + news.size == old @news.size
 
-    // These differ only as ignore, case and space allow.
-    while alike_olds.size > 0 and alike_news.size > 0 {
-      found.add_pair(alike_olds.pop().1.record(), alike_news.pop().1.record())
-    }
-
-    while alike_olds.size > 0 { rest.add(:old_version, alike_olds.pop().1) }
-    while alike_news.size > 0 { rest.add(:new_version, alike_news.pop().1) }
+    (alike_olds, alike_news) = match_identical(edit olds, edit news, edit found, @memory_limit)
+    match_alike(alike_olds, alike_news, edit found, edit rest)
   }
 
   rest.count_in(edit found)
@@ -74,6 +97,12 @@ fn match_identical(
   edit found: Findings,
   memory_limit: Size,
 ) -> (Sorted<(Int, Entry)>, Sorted<(Int, Entry)>) {
+  proved require not found.is_in_order
+  claim if succeeds {
+    found.olds.size + olds.size + result.0.size == old found.olds.size + old olds.size
+      and found.news.size + news.size + result.1.size == old found.news.size + old news.size
+  }
+
   essence = copy (least(olds, news) else panic("some entry is left")).essence
   var other_olds = Sorter<(Int, Entry)>.new(memory_limit)
   var other_news = Sorter<(Int, Entry)>.new(memory_limit)
@@ -90,6 +119,37 @@ fn match_identical(
   }
 
   (other_olds.sorted(), other_news.sorted())
+}
+
+// These entries differ only as ignore, case and space allow, so the earliest of each version match.
+fn match_alike(
+  take olds: Sorted<(Int, Entry)>,
+  take news: Sorted<(Int, Entry)>,
+  edit found: Findings,
+  edit rest: Leftovers,
+) {
+  proved require not found.is_in_order
+  claim if succeeds {
+    found.olds.size + rest.size(:old_version)
+        == old (found.olds.size + rest.size(:old_version) + olds.size)
+      and found.news.size + rest.size(:new_version)
+        == old (found.news.size + rest.size(:new_version) + news.size)
+  }
+
+  while olds.size > 0 or news.size > 0 {
+    invariant found.olds.size + rest.size(:old_version) + olds.size
+      == old (found.olds.size + rest.size(:old_version) + olds.size)
+    invariant found.news.size + rest.size(:new_version) + news.size
+      == old (found.news.size + rest.size(:new_version) + news.size)
+
+    if olds.size > 0 and news.size > 0 {
+      found.add_pair(olds.pop().1.record(), news.pop().1.record())
+    } else if olds.size > 0 {
+      rest.add(:old_version, olds.pop().1)
+    } else {
+      rest.add(:new_version, news.pop().1)
+    }
+  }
 }
 
 fn least(olds: Sorted<Entry>, news: Sorted<Entry>) -> read Entry? {

@@ -46,8 +46,7 @@ fn run_to_end(
   edit compared: Pairing,
 ) {
   claim if succeeds { compared.is_finished() }
-  claim identical(compared.tolerances(), old compared.tolerances())
-  claim (compared is :in_order(_)) == (old compared is :in_order(_))
+  claim compared.is_set_up_as(old compared)
 
   var has_input_ended = false
   while not compared.is_finished() {

@@ -14,12 +14,14 @@ pub type Sorter<T> {
   items: List<T> = [],  // those that aren't in a run yet
   weight: Int = 0,      // about how much memory they take
   spilled: RunFile? = none,
-  pub readonly size: Int = 0,
+  pub readonly size: Size = 0,
 }
 
 pub fn Sorter.new<T>(memory_limit: Size) -> Sorter<T> { Sorter { memory_limit } }
 
 pub fn Sorter.push<T: Ordered + Owned + Stored>(edit self, take item: T) {
+  claim @size == old @size + 1
+
   @size += 1
   @weight += weight_of(item)
   @items.push(item)
@@ -45,13 +47,15 @@ fn last_first<T: Ordered>(take items: List<T>) -> List<T> {
 }
 
 // The items that haven't been taken yet, least first.
-pub type Sorted<T> { source: Source<T>, pub readonly size: Int }
+pub type Sorted<T> { source: Source<T>, pub readonly size: Size }
 
 type Source<T> =
   | in_memory(List<T>)  // last first
   | on_disk(io.File, Heap<Cursor<T>>)
 
 pub fn Sorter.sorted<T: Ordered + Owned + Stored>(take self) -> Sorted<T> {
+  claim if succeeds { result.size == (old self).size }
+
   if @spilled is none {
     return Sorted { source: :in_memory(last_first(take @items)), size: @size }
   }
@@ -72,6 +76,7 @@ pub fn Sorted.first(self) -> read T? {
 
 pub fn Sorted.pop<T: Ordered + Owned + Stored>(edit self) -> T {
   require @size > 0
+  claim @size == old @size - 1
 
   @size -= 1
   least = match edit @source {
