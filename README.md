@@ -48,6 +48,7 @@ counts: as in bash, `crash; cleanup` ends normally.
 | `--no-header` | CSV or TSV output has no header, so its fields are `1`, `2` and so on |
 | `-t`, `--tolerance FIELD=RULE` | `0.01` (absolute), `0.5%` (of the old value), `case`, `space`, `ignore` or `exact`. Repeat it to combine rules. `*` covers the fields that no name covers |
 | `-k`, `--key FIELD` | Only pair records that agree on this field, and on all that's below it. It can be repeated. Without it, records are paired by how alike they are |
+| `--any-order` | Pair records however far apart they are, as below |
 | `--lookahead N` | The longest run of added or missing records to see across (20,000) |
 | `--timeout 10m` | Stop a version that's still running after this long by the clock. A slow comparison counts toward the timeout, since a version may wait for its output to be read, and so does slow input |
 | `--kinds N`, `--examples N` | How many kinds to list (10), and how many examples of each (3) |
@@ -74,10 +75,35 @@ an unclosed CSV quote holds all that follows it, up to the next quote. Two milli
 fields took 3 s and 13 MB when they all matched, and 16 s and 200 MB when they all changed. Outputs
 that have nothing to do with each other are slower, at about 10,000 records a second.
 
+## Outputs in any order
+If a version writes its records in another order, as one that works in parallel may, add
+`--any-order`. Records are then paired one for one, and each step takes what the earlier ones left:
+
+1. Records with the very same fields and values match.
+2. Records that differ only as `ignore`, `case` and `space` allow match within tolerance.
+3. If a key has exactly one record left in each version, those two are a pair, matched or changed. A
+   record with no key field takes no part, so without `--key`, nothing counts as changed.
+4. All the rest are only in old or only in new.
+
+Steps 1 and 2 take each version's earliest records. A numeric tolerance only applies in step 3, so
+it's refused without `--key`. `--lookahead` has no effect, and the order of columns still matters.
+
+**If a key repeats,** so that it has records left in both versions and more than one in either,
+they're all one-sided, and a warning counts them. With a numeric tolerance, that can give DIFFERENT
+where another pairing would match. Add a further `--key` that tells those records apart.
+
+Both outputs are sorted in nameless files in `$TMPDIR`, and are paired once both versions have
+ended. Memory doesn't grow with their size, but the files do, so `$TMPDIR` should be on a disk. For
+CSV, allow about seven times the size of both outputs together, and more for very short values, long
+column names, or `ignore`, `case` and `space`. Two million rows of seven fields, reversed and all
+changed, took 20 s, 50 MB and 1.8 GB of files. Ten million took 90 s, 50 MB and 9 GB of files.
+
 ## What's proved
 The proofs begin with the records that reach the comparison, and end with the counts and the exit
 code. They hold for any lookahead and any order of arrival. Two records *match* if, ignored fields
 aside, they have the same fields, and each new value is within its field's tolerance of the old one.
+
+Without `--any-order`:
 
 - **Every record is counted once.** The two outputs can be lined up, in order, to give exactly the
   counts: each matched pair does match, each changed pair doesn't, and the rest are on one side
@@ -87,9 +113,23 @@ aside, they have the same fields, and each new value is within its field's toler
   difference, the quality of the alignment is only tested.
 - **Exit code 0 means that the outputs match record for record,** under the tolerances on the
   command line, that the headers agree, and that both versions are recorded as having exited with 0.
-  The verdict is "equivalent" whenever all that is so, but for the next rule. An exit is recorded as
-  0 only if the system reported 0 and all of the output was read. Keeping track of which version an
-  exit belongs to is only tested. `--help` also exits with 0.
+  The verdict is "equivalent" whenever all that is so, but for the rule on unseen fields below.
+- The comparison is always either finished, or waiting for a version whose output hasn't ended.
+
+With `--any-order`, the proofs can't see through the sorting. That the records which come out of it
+are the very ones that went in is only tested.
+
+- **The counts add up to the number of records that each version gave.** Each matched pair does
+  match, each changed pair doesn't, and each changed pair is counted in one kind or among the other
+  kinds.
+- **Exit code 0 means that every record that came out has a matching partner of its own,** under the
+  tolerances on the command line, that the headers agree, and that both versions are recorded as
+  having exited with 0. That a record's partner is found, if it has one, is only tested.
+
+Either way:
+
+- An exit is recorded as 0 only if the system reported 0 and all of the output was read. Keeping
+  track of which version an exit belongs to is only tested. `--help` also exits with 0.
 - **If a named field was never seen, `*` passes no changed record.** With a rule for `*`, and a rule
   or key for a field that no record has, exit code 0 means that each pair has the very same fields
   and values. Telling whether `*` hid a difference between the headers is only tested.
@@ -103,7 +143,6 @@ aside, they have the same fields, and each new value is within its field's toler
 - **An example loses count of no change.** The changes that it shows and the number that it leaves
   out add up to all that it was given. That it's given all of its record's changes, which ones it
   shows, and printing them, are only tested.
-- The comparison is always either finished, or waiting for a version whose output hasn't ended.
 
 The proofs are about runs that finish. That a run ends, and doesn't panic, isn't proved. They assume
 the claims of Stet's libraries, and that reading a number and applying `case` and `space` return.
@@ -111,12 +150,16 @@ the claims of Stet's libraries, and that reading a number and applying `case` an
 ## What's checked at run time
 - The search for an alignment only proposes pairs. If they were out of order or out of range, the
   program would panic, and give no verdict.
+- With `--any-order`, there's no verdict if the sorting gives back fewer records than it was given.
 
 ## What's only tested
 - Splitting each output into records and fields, passing them all to the comparison, and printing
   the report with its examples, its names for the kinds and its count of matches "within tolerance".
 - Finding the place again after long gaps, scattered omissions and changes to every record. This is
   a best effort: in very repetitive data, it may miss the best alignment.
+- With `--any-order`: the four steps, the count of repeated keys and the order of the examples,
+  against a plain model; that shuffling changes no count; and memory, which slow/any_order.sh tries
+  on ten million rows.
 - That timing doesn't change the counts, beyond the cases that are proved above.
 - When two headers agree, that only records with the same key are paired, and which options are
   refused.
