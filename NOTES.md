@@ -18,6 +18,8 @@ None.
     the number within tolerance, nor the exit code.
 11. With `--any-order`, exit code 0 means that each record has a matching partner of its own.
 12. With `--any-order`, if no key repeats within a version, two records with the same key are paired.
+13. `--allow-exit` never changes a count, a kind or an example.
+14. Two versions that exit with different codes are never called equivalent.
 
 ## Other rules
 - Order matters, unless `--any-order` is given. A record that moved counts once as only in old and
@@ -28,7 +30,10 @@ None.
   counted in the warning about repeated keys.
 - A difference between the headers that `*` hid makes a run with an unseen name inconclusive, even if
   every record is the same.
-- Exiting with 0 before the input has ended, as `head` does, is normal.
+- Exiting with an allowed code before the input has ended, as `head` does, is normal.
+- A version that leaves a process running ended abnormally, whatever its code. The report gives that
+  as the reason if the code is allowed, and otherwise gives the code.
+- An allowed code from one step of a pipeline doesn't excuse another step's failure.
 - With more than one difference, alignment in repetitive data is a best effort. It may settle a
   period or so out of step, which adds to both one-sided counts, and can pair a leftover record as
   changed.
