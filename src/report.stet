@@ -9,18 +9,22 @@ import ./json_fields
 import ./outputs
 import ./records { Record, Value }
 import ./tally { Counts, FieldChange, Tally }
-import ./verdict { Ending, Verdict }
+import ./verdict { AllowedCode, Ending, Verdict }
 
 // What's known of a version apart from its records. `errors` is the end of its standard error.
 pub data Run { ending: Ending, header: List<Text>? = none, errors: List<u8> = [] }
 
-pub data Outcome { old_run: Run, new_run: Run, findings: Findings }
+pub data Outcome {
+  old_run: Run,
+  new_run: Run,
+  findings: Findings,
+  allowed_codes: List<AllowedCode> = [],  // the exit codes that are as good as 0
+}
 
-// Both versions exited with 0, and their whole outputs match record for record. In any order,
-// that's record for partner, so they must all have been paired.
+// Both versions exited with the same allowed code, and their whole outputs match record for record.
+// In any order, that's record for partner, so they must all have been paired.
 pub spec fn Outcome.shows_equivalence(self) -> Bool {
-  @old_run.ending is :exited(0)
-    and @new_run.ending is :exited(0)
+  verdict.end_well_alike(@old_run.ending, @new_run.ending, @allowed_codes)
     and @has_same_header()
     and outputs.all_match(@findings.olds, @findings.news, @findings.tolerances)
     and (@findings.is_in_order or @findings.has_only_matches())
@@ -40,14 +44,14 @@ pub fn Outcome.verdict(self) -> Verdict {
       and @findings.lacks_a_named_field()
       and not @needs_no_excuse())
   claim if result is :equivalent {
-    @old_run.ending is :exited(0)
-      and @new_run.ending is :exited(0)
+    verdict.end_well_alike(@old_run.ending, @new_run.ending, @allowed_codes)
       and @findings.tally.counts == Counts { matched: @findings.tally.counts.matched }
   }
 
   verdict.judge(
     @old_run.ending,
     @new_run.ending,
+    @allowed_codes,
     @findings.tally.counts,
     @has_same_header(),
     @is_in_doubt(),
@@ -81,12 +85,13 @@ pub fn Outcome.text(self, max_listed: Size) -> Text {
   totals = @findings.tally
   sections = [
     headline(@verdict()),
-    run_text("old", @old_run, @findings.old_count())
-      + run_text("new", @new_run, @findings.new_count()),
+    @run_text("old", @old_run, @findings.old_count())
+      + @run_text("new", @new_run, @findings.new_count()),
     counts_text(totals),
     @unseen_text(),
     @unpaired_text(),
     @guess_text(),
+    @exit_codes_text(),
     @header_text(),
     kinds_text(totals, max_listed),
     fields_text(totals, max_listed),
@@ -105,9 +110,9 @@ fn headline(answer: Verdict) -> Text {
   }
 }
 
-fn run_text(name: Str, run: Run, records: Int) -> Text {
-  var text = "{name}: {records.with_noun("record")}, {ending_text(run.ending)}\n"
-  if not run.ending.is_normal() {
+fn Outcome.run_text(self, name: Str, run: Run, records: Int) -> Text {
+  var text = "{name}: {records.with_noun("record")}, {ending_text(run.ending, @allowed_codes)}\n"
+  if not run.ending.is_normal(@allowed_codes) {
     for line in run.errors.utf8_lossy().lines().last_items(5) {
       text.add("  | {printf.replace_control_chars(line)}\n")
     }
@@ -116,7 +121,7 @@ fn run_text(name: Str, run: Run, records: Int) -> Text {
   text
 }
 
-fn ending_text(ending: Ending) -> Text {
+fn ending_text(ending: Ending, allowed: [AllowedCode]) -> Text {
   match ending {
     :exited(code) => "exited with {code}"
     :killed(number) => match unix.SignalKind.of_number(number) {
@@ -124,7 +129,8 @@ fn ending_text(ending: Ending) -> Text {
       none => "was killed by signal {number}"
     }
     :timed_out => "ran out of time"
-    :left_processes => "exited while a process that it started was still running"
+    :left_processes(code) if not verdict.is_allowed(code, allowed) => "exited with {code}"
+    :left_processes(_) => "exited while a process that it started was still running"
     :stopped => "had to be stopped"
     :not_started => "couldn't be started"
   }
@@ -163,6 +169,12 @@ fn Outcome.guess_text(self) -> Text {
   (old_line, new_line) = @findings.first_guess else return ""
   "Warning: from old line {old_line} and new line {new_line}, the outputs had too little in common\n"
     + "to be sure of the alignment. If a long run is missing there, raise --lookahead.\n"
+}
+
+fn Outcome.exit_codes_text(self) -> Text {
+  (:exited(old_code), :exited(new_code)) = (@old_run.ending, @new_run.ending) else return ""
+  if old_code == new_code or @verdict() is :abnormal { return "" }
+  "The exit codes differ\n  old: {old_code}\n  new: {new_code}\n"
 }
 
 fn Outcome.header_text(self) -> Text {

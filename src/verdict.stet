@@ -6,11 +6,28 @@ pub type Ending =
   | exited(Int)
   | killed(Int)
   | timed_out
-  | left_processes  // It exited with 0 while something that it started was still running.
-  | stopped         // It needed a terminal, or this program had to stop it.
+  | left_processes(Int)  // It exited with this code while something that it started still ran.
+  | stopped              // It needed a terminal, or this program had to stop it.
   | not_started
 
-pub fn Ending.is_normal(self) -> Bool { self is :exited(0) }
+// The shell keeps the higher codes for a command that couldn't be run, or that a signal killed.
+pub type AllowedCode = Int where 0 <= it <= 125
+
+pub fn is_allowed(code: Int, allowed: [AllowedCode]) -> Bool {
+  code == 0 or allowed.any(each => each == code)
+}
+
+pub fn Ending.is_normal(self, allowed: [AllowedCode]) -> Bool {
+  claim result == (self is :exited(0) or any code in allowed { self == :exited(code) })
+
+  self is :exited(code) and is_allowed(code, allowed)
+}
+
+// Both versions exited with the same code, which is 0 or one that the user allowed.
+pub spec fn end_well_alike(old_ending: Ending, new_ending: Ending, allowed: [AllowedCode]) -> Bool {
+  old_ending == new_ending
+    and (old_ending is :exited(0) or any code in allowed { old_ending == :exited(code) })
+}
 
 pub table Verdict | exit_code: u8 {
   equivalent      | 0
@@ -23,22 +40,26 @@ pub table Verdict | exit_code: u8 {
 pub fn judge(
   old_ending: Ending,
   new_ending: Ending,
+  allowed: [AllowedCode],
   counts: Counts,
   same_header: Bool,
   is_in_doubt: Bool,
 ) -> Verdict {
-  claim (result is :abnormal) == not (old_ending is :exited(0) and new_ending is :exited(0))
+  claim (result is :abnormal)
+    == not (old_ending.is_normal(allowed) and new_ending.is_normal(allowed))
+
+  // A job that acts on a version's exit code would notice the rewrite.
+  claim if old_ending != new_ending { result is :different | :abnormal }
 
   // A script that only looks at the exit code never takes a broken or different rewrite as good.
   claim (result.exit_code == 0)
-    == (old_ending is :exited(0)
-      and new_ending is :exited(0)
+    == (end_well_alike(old_ending, new_ending, allowed)
       and same_header
       and not is_in_doubt
       and counts == Counts { matched: counts.matched })
 
-  if not old_ending.is_normal() or not new_ending.is_normal() { return :abnormal }
+  if not old_ending.is_normal(allowed) or not new_ending.is_normal(allowed) { return :abnormal }
   has_differences = counts.changed != 0 or counts.old_only != 0 or counts.new_only != 0
-  if has_differences or not same_header { return :different }
+  if has_differences or not same_header or old_ending != new_ending { return :different }
   if is_in_doubt { :unseen_field } else { :equivalent }
 }

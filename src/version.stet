@@ -89,18 +89,22 @@ pub fn Version.add_output(edit self, take chunk: List<u8>) { @output.push(chunk)
 pub fn Version.add_errors(edit self, chunk: [u8]) { @errors.add(chunk) }
 
 pub fn Version.end(edit self, run: exec.RunResult) {
-  claim (@ending is some(:exited(0))) == (run.status is :exited(0) and run.complete)
+  claim every code: Int {
+    (@ending == Ending.exited(code)) == (run.status == :exited(code) and run.complete)
+  }
 
   @ending = ending_of(run)
   @stop_input()
 }
 
 fn ending_of(run: exec.RunResult) -> Ending {
-  // Only a clean exit, with all of the output read, is a normal end.
-  claim (result is :exited(0)) == (run.status is :exited(0) and run.complete)
+  // Only a clean exit, with all of the output read, can be a normal end.
+  claim every code: Int {
+    (result == :exited(code)) == (run.status == :exited(code) and run.complete)
+  }
 
   match run.status {
-    :exited(code) => if code == 0 and not run.complete { :left_processes } else { :exited(code) }
+    :exited(code) => if run.complete { :exited(code) } else { :left_processes(code) }
     :killed(signal) => :killed(signal)
     :timed_out => :timed_out
     :needs_terminal | :too_large | :canceled => :stopped
