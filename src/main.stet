@@ -13,6 +13,7 @@ import ./pool { Pool }
 import ./report { Outcome }
 import ./runner
 import ./tolerances { InexactKey, Tolerances, UnknownRule }
+import ./verdict { AllowedCode }
 
 // Feeds the same input to two versions of a command, and reports how their outputs differ. Exits
 // with 0 if they're equivalent, 1 if they differ, 2 if they couldn't be compared or * may have
@@ -29,6 +30,7 @@ data Options {
   tolerance: List<(Text, Text)>,
   lookahead: Lookahead = 20_000,  // the longest run of added or missing records to see across
   timeout: Timeout?,              // stop a version that's still running after this long
+  allow_exit: List<AllowedCode>,  // an exit code as good as 0; both versions must give the same
   kinds: Size = 10,               // how many kinds of change to list
   examples: Size = 3,             // how many examples to show of each
 }
@@ -40,6 +42,7 @@ Options is cli.Cli {
   format as "-f --format"
   key as "-k --key FIELD"
   tolerance as "-t --tolerance FIELD=RULE"
+  allow_exit as "--allow-exit CODE"
 }
 
 type Timeout = Duration where it > 0s, "has to be more than 0"
@@ -49,10 +52,11 @@ fn trouble(message: Str) -> u8 { io.report(2, "oldnew: {system.unquoted_line(mes
 fn compare(options: Options) -> u8 {
   claim if result == 0 { Outcome.verdict returned :equivalent }
 
-  // Exit code 0 means that the outputs match, under the tolerances on the command line.
+  // Exit code 0 means that the outputs match, under the tolerances and codes on the command line.
   claim if result == 0 {
     any runner.run returned outcome {
       outcome.shows_equivalence()
+        and outcome.allowed_codes == options.allow_exit
         and outcome.findings.is_in_order == not options.any_order
         and outcome.findings.tolerances.are_declared_by(options.tolerance, options.key)
         and outcome.findings.tolerances.naming == options.format.naming()
@@ -90,6 +94,7 @@ fn compare(options: Options) -> u8 {
     new_command: options.new_command,
     layout: Layout { format: options.format, has_header: not options.no_header },
     timeout: options.timeout else forever,
+    allowed_codes: options.allow_exit,
   }
 
   input = io.reader_or_stdin(options.input?.path()) catch e { return trouble("{e}") }

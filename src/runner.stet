@@ -6,9 +6,16 @@ import ./decoder { Layout }
 import ./pairing { Pairing }
 import ./report { Outcome }
 import ./tally { Side }
+import ./verdict { AllowedCode }
 import ./version { Version }
 
-pub data Setup { old_command: Text, new_command: Text, layout: Layout, timeout: Duration }
+pub data Setup {
+  old_command: Text,
+  new_command: Text,
+  layout: Layout,
+  timeout: Duration,
+  allowed_codes: List<AllowedCode>,
+}
 
 pub type Trouble = unreadable_input(io.Error) | interrupted
 
@@ -20,6 +27,7 @@ pub fn run(setup: Setup, take input: io.Reader, take compared: Pairing) -> Outco
   claim if succeeds {
     identical(result.findings.tolerances, (old compared).tolerances())
       and result.findings.is_in_order == (old compared is :in_order(_))
+      and result.allowed_codes == setup.allowed_codes
   }
 
   var running = Children<Side>.new(max_queued_bytes)
@@ -36,7 +44,12 @@ pub fn run(setup: Setup, take input: io.Reader, take compared: Pairing) -> Outco
     fail Trouble.interrupted
   }
 
-  Outcome { old_run: versions[0].run(), new_run: versions[1].run(), findings }
+  Outcome {
+    old_run: versions[0].run(),
+    new_run: versions[1].run(),
+    findings,
+    allowed_codes: setup.allowed_codes,
+  }
 }
 
 fn run_to_end(

@@ -59,6 +59,14 @@ expect_exit 3 --old 'setsid sleep 60 & echo $! > left.pid' --new true /dev/null
 expect_text 'still running'
 is_gone left.pid || fail "a process was left behind"
 
+# An allowed code doesn't excuse that, and any other code is reported as itself.
+leaves='setsid sleep 60 > /dev/null 2>&1 & echo $! > left.pid; exit 4'
+expect_exit 3 --old "$leaves" --new 'exit 4' --allow-exit 4 /dev/null
+expect_text 'still running'
+is_gone left.pid || fail "a process was left behind after an allowed code"
+expect_exit 3 --old "$leaves" --new true /dev/null
+expect_text 'old: 0 records, exited with 4'
+
 # A version that runs out of time is killed with all that it started, even if that ignores SIGTERM.
 expect_exit 3 --old true --new 'trap "" TERM; setsid sleep 60 & echo $! > late.pid; wait' \
   --timeout 2s /dev/null

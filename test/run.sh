@@ -39,3 +39,8 @@ expect_text out 'new: 100,000 records, ran out of time'
 # These end normally, though one stops reading early and a step of the other fails.
 expect_exit 0 --old 'head -n 1' --new 'false; sed -n 1p' in
 expect_exit 3 --old 'head -n 1' --new 'false && sed -n 1p' in
+
+# grep exits with 1 when it keeps nothing.
+expect_exit 0 --old 'grep ERROR' --new 'grep -F ERROR' --allow-exit 1 in
+expect_exit 1 --old 'grep ERROR' --new 'sed -n /ERROR/p' --allow-exit 1 in
+expect_text out 'The exit codes differ'
