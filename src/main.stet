@@ -9,6 +9,7 @@ import ./backlog { Lookahead }
 import ./comparison { Comparison }
 import ./decoder { Format, Layout }
 import ./pairing { Pairing }
+import ./pipeline
 import ./pool { Pool }
 import ./report { Outcome }
 import ./runner
@@ -90,8 +91,8 @@ fn compare(options: Options) -> u8 {
   }
 
   setup = runner.Setup {
-    old_command: options.old_command,
-    new_command: options.new_command,
+    old_command: pipeline.with_exit_check(options.old_command, options.allow_exit),
+    new_command: pipeline.with_exit_check(options.new_command, options.allow_exit),
     layout: Layout { format: options.format, has_header: not options.no_header },
     timeout: options.timeout else forever,
     allowed_codes: options.allow_exit,

@@ -44,3 +44,27 @@ expect_exit 3 --old 'head -n 1' --new 'false && sed -n 1p' in
 expect_exit 0 --old 'grep ERROR' --new 'grep -F ERROR' --allow-exit 1 in
 expect_exit 1 --old 'grep ERROR' --new 'sed -n /ERROR/p' --allow-exit 1 in
 expect_text out 'The exit codes differ'
+
+# Runs the command as both versions, with 1 and 4 allowed.
+expect_ending() {
+  expect_exit "$1" --old "$3" --new "$3" --allow-exit 1 --allow-exit 4 in
+  grep -qx "old: .*, $2" out || { echo "$3: expected '$2', but got: $(cat out)"; exit 1; }
+}
+
+# An allowed code doesn't hide the failure of an earlier step in its pipeline.
+expect_ending 3 'exited with 7' '(exit 7) | grep ERROR'
+expect_ending 3 'exited with 7' '(exit 7) | (exit 4) | grep ERROR | cat && echo done # a comment'
+expect_ending 3 'exited with 7' 'set -eux; (exit 7) | grep ERROR'
+expect_ending 3 'exited with 137' 'sh -c "kill -KILL \$\$" | grep ERROR'
+expect_ending 3 'exited with 127' 'mistyped | grep ERROR'
+expect_text out 'mistyped'
+
+# Any other pipeline keeps the ending that bash gives it.
+expect_ending 0 'exited with 0' 'cat | cat'
+expect_ending 0 'exited with 4' '(cat; exit 4) | cat'
+expect_ending 0 'exited with 1' '(cat; exit 4) | grep ERROR'
+expect_ending 0 'exited with 4' '(exit 7) | cat; exit 4'
+expect_ending 0 'exited with 0' '! (exit 7) | grep ERROR'
+expect_ending 0 'exited with 1' 'set +o pipefail; (exit 7) | grep ERROR'
+expect_ending 3 'exited with 5' '(exit 7) | (exit 5)'
+expect_ending 3 'was killed by SIGTERM' 'cat | grep ERROR; kill $$'
