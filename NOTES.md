@@ -33,7 +33,11 @@ None.
 - Exiting with an allowed code before the input has ended, as `head` does, is normal.
 - A version that leaves a process running ended abnormally, whatever its code. The report gives that
   as the reason if the code is allowed, and otherwise gives the code.
-- An allowed code from one step of a pipeline doesn't excuse another step's failure.
+- An allowed code from one step of a pipeline doesn't excuse another step's failure. The version
+  gets the code of the last step whose code isn't allowed, unless its line has `set +o pipefail`.
+- For that, if a nonzero code is allowed, a command line with `|` in it runs behind an EXIT trap. Bash
+  quotes the trap in a syntax error on the first line. If a signal kills the line's last command, the
+  report gives bash's code for it, such as 137, and not the signal's name.
 - With more than one difference, alignment in repetitive data is a best effort. It may settle a
   period or so out of step, which adds to both one-sided counts, and can pair a leftover record as
   changed.

@@ -49,6 +49,7 @@ counts: as in bash, `crash; cleanup` ends normally.
 | `-t`, `--tolerance FIELD=RULE` | `0.01` (absolute), `0.5%` (of the old value), `case`, `space`, `ignore` or `exact`. Repeat it to combine rules. `*` covers the fields that no name covers |
 | `-k`, `--key FIELD` | Only pair records that agree on this field, and on all that's below it. It can be repeated. Without it, records are paired by how alike they are |
 | `--any-order` | Pair records however far apart they are, as below |
+| `--allow-exit CODE` | Take this exit code, from 0 to 125, to be as good as 0, as below. It can be repeated |
 | `--lookahead N` | The longest run of added or missing records to see across (20,000) |
 | `--timeout 10m` | Stop a version that's still running after this long by the clock. A slow comparison counts toward the timeout, since a version may wait for its output to be read, and so does slow input |
 | `--kinds N`, `--examples N` | How many kinds to list (10), and how many examples of each (3) |
@@ -56,9 +57,9 @@ counts: as in bash, `crash; cleanup` ends normally.
 | Exit code | |
 |-|-|
 | 0 | Equivalent |
-| 1 | Different |
+| 1 | Different, in their records, their headers or their exit codes |
 | 2 | They couldn't be compared: a bad option, unreadable input, or no room for a temporary file. Or a named field was never seen, as below |
-| 3 | A version ended abnormally: a nonzero exit anywhere in its pipeline, a signal, the timeout, or a process left running |
+| 3 | A version ended abnormally: a nonzero exit that isn't allowed, anywhere in its pipeline, a signal, the timeout, or a process left running |
 
 In JSON, a name covers its own field and every field below it. So `meta` covers `meta.at`, `meta[]`,
 `meta[].x` and `meta["b.c"]`, but not `meta2`. A field takes the rules of the nearest name that covers
@@ -74,6 +75,24 @@ Memory depends on `--lookahead` and on the largest record, and not on the input'
 an unclosed CSV quote holds all that follows it, up to the next quote. Two million CSV rows of seven
 fields took 3 s and 13 MB when they all matched, and 16 s and 200 MB when they all changed. Outputs
 that have nothing to do with each other are slower, at about 10,000 records a second.
+
+## Exit codes that you expect
+Some commands exit with a nonzero code though their work is done, as `grep` does with 1 when it keeps
+nothing. `--allow-exit 1` makes that a normal end for both versions, and 0 always is one. The report
+gives the real code, and doesn't show the standard error of a version that ended normally.
+
+The rewrite has to keep the code. If both versions ended normally but with different codes, the run
+is DIFFERENT even if every record matches, and the report says:
+
+```text
+The exit codes differ
+  old: 4
+  new: 0
+```
+
+With `--allow-exit 1`, `crash | grep x` still ends abnormally, unless `crash` exits with 1 too. That's
+checked for the pipeline that ends the command line. Inside a script, a function or parentheses, or
+on a line that sets its own EXIT trap, only grep's code can be seen.
 
 ## Outputs in any order
 If a version writes its records in another order, as one that works in parallel may, add
@@ -102,6 +121,7 @@ changed, took 20 s, 50 MB and 1.8 GB of files. Ten million took 90 s, 50 MB and 
 The proofs begin with the records that reach the comparison, and end with the counts and the exit
 code. They hold for any lookahead and any order of arrival. Two records *match* if, ignored fields
 aside, they have the same fields, and each new value is within its field's tolerance of the old one.
+An *allowed* code is 0, or one that the command line gives to `--allow-exit`.
 
 Without `--any-order`:
 
@@ -112,8 +132,9 @@ Without `--any-order`:
   version, then that version has 1 record of its own and all the rest are matched. With any second
   difference, the quality of the alignment is only tested.
 - **Exit code 0 means that the outputs match record for record,** under the tolerances on the
-  command line, that the headers agree, and that both versions are recorded as having exited with 0.
-  The verdict is "equivalent" whenever all that is so, but for the rule on unseen fields below.
+  command line, that the headers agree, and that both versions are recorded as having exited with
+  the same allowed code. The verdict is "equivalent" whenever all that is so, but for the rule on
+  unseen fields below.
 - The comparison is always either finished, or waiting for a version whose output hasn't ended.
 
 With `--any-order`, the proofs can't see through the sorting. That the records which come out of it
@@ -124,12 +145,16 @@ are the very ones that went in is only tested.
   kinds.
 - **Exit code 0 means that every record that came out has a matching partner of its own,** under the
   tolerances on the command line, that the headers agree, and that both versions are recorded as
-  having exited with 0. That a record's partner is found, if it has one, is only tested.
+  having exited with the same allowed code. That a record's partner is found, if it has one, is only
+  tested.
 
 Either way:
 
-- An exit is recorded as 0 only if the system reported 0 and all of the output was read. Keeping
-  track of which version an exit belongs to is only tested. `--help` also exits with 0.
+- A version is recorded as having exited with a code only if the system reported that code and all
+  of the output was read. Keeping track of which version an exit belongs to is only tested. `--help`
+  also exits with 0.
+- **Two versions that ended differently are never called equivalent.** The verdict is "different" if
+  both exited with allowed codes, and "ended abnormally" if either didn't.
 - **If a named field was never seen, `*` passes no changed record.** With a rule for `*`, and a rule
   or key for a field that no record has, exit code 0 means that each pair has the very same fields
   and values. Telling whether `*` hid a difference between the headers is only tested.
@@ -160,6 +185,8 @@ the claims of Stet's libraries, and that reading a number and applying `case` an
 - With `--any-order`: the four steps, the count of repeated keys and the order of the examples,
   against a plain model; that shuffling changes no count; and memory, which slow/any_order.sh tries
   on ten million rows.
+- With `--allow-exit`: that it changes no count, kind or example, and that an allowed code doesn't
+  hide the failure of an earlier step in a pipeline.
 - That timing doesn't change the counts, beyond the cases that are proved above.
 - When two headers agree, that only records with the same key are paired, and which options are
   refused.
