@@ -123,6 +123,10 @@ code. They hold for any lookahead and any order of arrival. Two records *match* 
 aside, they have the same fields, and each new value is within its field's tolerance of the old one.
 An *allowed* code is 0, or one that the command line gives to `--allow-exit`.
 
+A version's exit code is the one that bash gives for its whole command line. That a step's crash
+shows in that code isn't proved, and isn't always so. Bash drops the code of a step in `<(...)` or in
+the background, and an allowed code can hide a crash earlier in its pipeline.
+
 Without `--any-order`:
 
 - **Every record is counted once.** The two outputs can be lined up, in order, to give exactly the
@@ -130,11 +134,12 @@ Without `--any-order`:
   only. Each changed pair is counted in one kind or among the other kinds.
 - **One missing record is the only difference.** If the outputs match but for one record, in either
   version, then that version has 1 record of its own and all the rest are matched. With any second
-  difference, the quality of the alignment is only tested.
+  difference, even another missing record far away, the alignment is only tested, and records that
+  have a match may be counted as changed or on one side only.
 - **Exit code 0 means that the outputs match record for record,** under the tolerances on the
   command line, that the headers agree, and that both versions are recorded as having exited with
-  the same allowed code. The verdict is "equivalent" whenever all that is so, but for the rule on
-  unseen fields below.
+  the same allowed code. Whenever all that is so, the verdict is "equivalent", unless a named field
+  was never seen and `*` may have excused it.
 - The comparison is always either finished, or waiting for a version whose output hasn't ended.
 
 With `--any-order`, the proofs can't see through the sorting. That the records which come out of it
@@ -153,8 +158,8 @@ Either way:
 - A version is recorded as having exited with a code only if the system reported that code and all
   of the output was read. Keeping track of which version an exit belongs to is only tested. `--help`
   also exits with 0.
-- **Two versions that ended differently are never called equivalent.** The verdict is "different" if
-  both exited with allowed codes, and "ended abnormally" if either didn't.
+- **Two versions that ended differently are never called equivalent,** and neither are two that
+  ended abnormally in the same way. Whether such a run then exits with 1 or with 3 is only tested.
 - **If a named field was never seen, `*` passes no changed record.** With a rule for `*`, and a rule
   or key for a field that no record has, exit code 0 means that each pair has the very same fields
   and values. Telling whether `*` hid a difference between the headers is only tested.
@@ -181,12 +186,13 @@ the claims of Stet's libraries, and that reading a number and applying `case` an
 - Splitting each output into records and fields, passing them all to the comparison, and printing
   the report with its examples, its names for the kinds and its count of matches "within tolerance".
 - Finding the place again after long gaps, scattered omissions and changes to every record. This is
-  a best effort: in very repetitive data, it may miss the best alignment.
+  a best effort: it may miss the best alignment in repetitive data, or among close numbers that
+  have a numeric tolerance.
 - With `--any-order`: the four steps, the count of repeated keys and the order of the examples,
   against a plain model; that shuffling changes no count; and memory, which slow/any_order.sh tries
   on ten million rows.
 - With `--allow-exit`: that it changes no count, kind or example, and that an allowed code doesn't
-  hide the failure of an earlier step in a pipeline.
+  hide the failure of an earlier step in a plain pipeline that ends the command line.
 - That timing doesn't change the counts, beyond the cases that are proved above.
 - When two headers agree, that only records with the same key are paired, and which options are
   refused.
