@@ -72,3 +72,82 @@ printf 'a,b\r\n1,2\r\n' | oldnew -f csv --old cat --new 'printf %s "$(cat)"'
   422 only in new.
 - **Ignoring an object's only member doesn't excuse its removal.** With `-t meta.at=ignore`,
   `{"id":1,"meta":{"at":1}}` against `{"id":1,"meta":{}}` is changed. NOTES.md says this only of arrays.
+
+## 2027-01-07, at af1c93f
+The code is the same as in the review above. Its three bugs are all still there, and its first is
+still the worst, since it passes a crash as EQUIVALENT.
+
+I read the code and ran the built program on: 4,000 small tables with planted omissions and changes;
+1,500 pieces of source text with lines left out; 90,000 rows with many gaps of up to 19,990; 6,000
+scraps of odd CSV and TSV; odd JSON and option values; tables of up to 1,000 columns; signals, closed
+streams, daemons and a missing `$TMPDIR`; versions that write through a helper while the comparison
+is busy; and the program inside itself. I found four more bugs.
+
+### Bugs, worst first
+**1. A busy comparison gets a healthy version killed, and the records that it lost count as missing.**
+
+```sh
+python3 -c 'import random
+random.seed(1)
+for _ in range(43000): print(*random.choices("12345", k=20), sep=",")' > survey.csv
+oldnew survey.csv -f csv --no-header --old cat --new 'exec > >(tee log); sed "s/$/.0/"'
+```
+
+- Right: DIFFERENT with 43,000 changed, as it is with `sed "s/$/.0/" | tee log`. SPEC.md counts every
+  output record. NOTES.md gives a version's processes one second after its shell, but `tee` is only
+  waiting for `oldnew` to read. The same new version ends normally if the old one's output matches.
+- Seen, in six runs of six: INCONCLUSIVE with exit code 3, 869 only in old, and `new: 42,131 records,
+  exited while a process that it started was still running`. With 42,000 or 44,000 rows it's right,
+  so the size that shows it may depend on the machine.
+- A helper that holds more shows it more easily. On `seq 500000 | sed 's/$/,ann,Oslo,2.5/'` as CSV
+  with no header, try `--old 'sort -n' --new 'sed "s/$/0/" > >(sort -n)'`. Alone, the new version
+  takes 0.2 s. Three runs gave it 285,965, 283,429 and 264,314 records, of its 500,000.
+
+**2. Rounding the numbers of a wide table takes gigabytes of memory.**
+
+```sh
+awk 'BEGIN { for (r = 1; r <= 10000; r++) { printf "%d", r
+  for (c = 0; c < 300; c++) printf ",%.6f", rand(); print "" } }' > wide.csv
+oldnew wide.csv -f csv --no-header -k 1 --any-order --old cat \
+  --new 'awk -F, -v OFS=, "{ for (i = 2; i <= NF; i++) \$i = sprintf(\"%.4f\", \$i) } 1"'
+```
+
+- Right: about the same memory for any number of rows. Of `--any-order`, README.md says "Memory doesn't
+  grow with their size", and gives 50 MB for ten million rows that all changed.
+- Seen: 133 MB for 1,000 rows, and 1.3 GB for these 10,000, which are a file of 27 MB. It levels off
+  there. With 1,000 columns, a file of 90 MB took 4.2 GB. It takes as much without `--any-order`. The
+  counts are right.
+
+**3. An example of a long value can show only a difference that was excused, and cut off the real one.**
+
+```sh
+printf 'a  %0120d  total=100\n' 0 | oldnew -t line=space --old cat --new 'tr -s " " | sed s/=100/=900/'
+```
+
+- Right: an example that shows `total=100` and `total=900`, which is why the record counts as changed.
+- Seen: `line: "a  000..." -> "a 000..."`, cut at 100 bytes. All that differs there is spacing, so it
+  looks as if the tolerance was ignored, or the change were harmless. `case` does the same.
+
+**4. Some invisible characters aren't spelled out.**
+
+```sh
+printf 'a\xef\xb8\x8fb\n' | oldnew --old cat --new "sed 's/\xef\xb8\x8f//'"
+```
+
+- Right: `"a\u{fe0f}b" -> "ab"`. NOTES.md says that the report spells out invisible characters, and it
+  does so for U+200B and U+200D. U+FE0F follows many emoji, so a cleaning script may well strip it.
+- Seen: the character is printed raw, so the example reads `"ab" -> "ab"`. So are U+034F and U+3164.
+
+### For the owner to decide
+The five points above are still open. Here are three more.
+
+- **Two versions that use the same scratch file can be called EQUIVALENT though they differ.** They
+  run at once in one folder, and a rewrite is likely to keep the old file's name. On `seq 1000`,
+  `cat > t && sort t` against `sed s/1/9/ > t && sort t` was EQUIVALENT in 16 runs of 40. README.md
+  doesn't warn of it. Is a warning enough?
+- **`sort | head -3` ends abnormally once the input is large.** Against itself, it's EQUIVALENT on 10
+  lines, and INCONCLUSIVE on 100,000, where `sort` gets SIGPIPE and the code is 141. `--allow-exit`
+  stops at 125. Should that count as a normal end?
+- **Two records that swap places can count as changed,** without a key. The lines `a b c d e` against
+  `e b c d a` give 2 changed, and so do CSV rows that share a value. NOTES.md allows such pairs, but
+  also says that a record that moved counts once on each side. Which rule should win?
