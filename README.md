@@ -121,26 +121,33 @@ changed, took 20 s, 50 MB and 1.8 GB of files. Ten million took 90 s, 50 MB and 
 The proofs begin with the records that reach the comparison, and end with the counts and the exit
 code. They hold for any lookahead and any order of arrival. Two records *match* if, ignored fields
 aside, they have the same fields, and each new value is within its field's tolerance of the old one.
-An *allowed* code is 0, or one that the command line gives to `--allow-exit`.
+An *allowed* code is 0, or one that the command line gives to `--allow-exit`. What's said of exit
+code 0 doesn't apply to `--help`.
 
 A version's exit code is the one that bash gives for its whole command line. That a step's crash
 shows in that code isn't proved, and isn't always so. Bash drops the code of a step in `<(...)` or in
 the background, and an allowed code can hide a crash earlier in its pipeline.
+
+That all of a version's output reaches the comparison isn't proved either. A process that's still
+writing a second after its version's shell has ended is killed, even if it was only waiting for a
+slow comparison. The run is then inconclusive, and its counts leave out what was lost.
+
+Telling whether two headers agree is only tested.
 
 Without `--any-order`:
 
 - **Every record is counted once.** The two outputs can be lined up, in order, to give exactly the
   counts: each matched pair does match, each changed pair doesn't, and the rest are on one side
   only. Each changed pair is counted in one kind or among the other kinds.
-- **One missing record is the only difference.** If the outputs match but for one record, in either
-  version, then that version has 1 record of its own and all the rest are matched. With any second
+- **A single missing record doesn't disturb the rest.** If one version lacks one record, and nothing
+  else differs, that record is counted on one side only and all the rest are matched. With any second
   difference, even another missing record far away, the alignment is only tested, and records that
   have a match may be counted as changed or on one side only.
 - **Exit code 0 means that the outputs match record for record,** under the tolerances on the
   command line, that the headers agree, and that both versions are recorded as having exited with
   the same allowed code. Whenever all that is so, the verdict is "equivalent", unless a named field
   was never seen and `*` may have excused it.
-- The comparison is always either finished, or waiting for a version whose output hasn't ended.
+- The comparison only ever waits for a version whose output hasn't ended.
 
 With `--any-order`, the proofs can't see through the sorting. That the records which come out of it
 are the very ones that went in is only tested.
@@ -156,8 +163,7 @@ are the very ones that went in is only tested.
 Either way:
 
 - A version is recorded as having exited with a code only if the system reported that code and all
-  of the output was read. Keeping track of which version an exit belongs to is only tested. `--help`
-  also exits with 0.
+  of the output was read. Keeping track of which version an exit belongs to is only tested.
 - **Two versions that ended differently are never called equivalent,** and neither are two that
   ended abnormally in the same way. Whether such a run then exits with 1 or with 3 is only tested.
 - **If a named field was never seen, `*` passes no changed record.** With a rule for `*`, and a rule
@@ -170,9 +176,9 @@ Either way:
   have the same type, and either they're equal once `case` and `space` are applied, or they're
   numbers within a declared limit, by exact arithmetic. Reading a number from its text, folding case
   and finding whitespace are only tested.
-- **An example loses count of no change.** The changes that it shows and the number that it leaves
-  out add up to all that it was given. That it's given all of its record's changes, which ones it
-  shows, and printing them, are only tested.
+- **An example shows or counts each change.** The changes that it shows and the number that it
+  leaves out add up to all that it was given. That it's given all of its record's changes, which ones
+  it shows, and printing them, are only tested.
 
 The proofs are about runs that finish. That a run ends, and doesn't panic, isn't proved. They assume
 the claims of Stet's libraries, and that reading a number and applying `case` and `space` return.
@@ -194,8 +200,7 @@ the claims of Stet's libraries, and that reading a number and applying `case` an
 - With `--allow-exit`: that it changes no count, kind or example, and that an allowed code doesn't
   hide the failure of an earlier step in a plain pipeline that ends the command line.
 - That timing doesn't change the counts, beyond the cases that are proved above.
-- When two headers agree, that only records with the same key are paired, and which options are
-  refused.
+- That only records with the same key are paired, and which options are refused.
 - On real processes: that both get the same input, that either can finish before the other reads
   anything, that a signal gives no verdict, and that no process or file is left behind.
 
