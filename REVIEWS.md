@@ -151,3 +151,102 @@ The five points above are still open. Here are three more.
 - **Two records that swap places can count as changed,** without a key. The lines `a b c d e` against
   `e b c d a` give 2 changed, and so do CSV rows that share a value. NOTES.md allows such pairs, but
   also says that a record that moved counts once on each side. Which rule should win?
+
+## 2027-01-07, at c62e14b
+The code is still that of 03817a4. The first review's first bug still reproduces, and is still the
+worst. I didn't retry the other six, and didn't go through what README.md calls proved.
+
+I read the code and ran the built program on: rewrites that change every record, or remove or double
+repeated ones; 1,500 outputs with gaps at small lookaheads; filters that keep a few rows; records of
+thousands of values; input from a FIFO, a link, a terminal, a half-read file and a slow pipe; what a
+version inherits; orphans, `nohup` and SIGKILL; limits on files; and odd names and arguments. I found
+five more bugs. None of them gives EQUIVALENT for versions that differ.
+
+### Bugs, worst first
+**1. A rewrite that raises every price is reported to drop records, add others and lower prices.**
+
+```sh
+printf '%s\n' 12.40 31.50 70.16 | oldnew --old cat --new 'awk "{ printf \"%.2f\n\", \$1 * 1.25 }"'
+```
+
+- Right: 3 changed, all "line increased". Both versions write one line for each line of input, in
+  order. README.md excuses a wrong alignment in repetitive data or under a numeric tolerance, and
+  this has neither. With `lines`, no `--key` can help.
+- Seen: 2 changed, 1 only in old and 1 only in new, with no warning. One kind is "line decreased",
+  with the example `"31.50" -> "15.50"`, which the rewrite never did.
+- It's the usual result. Of 1,000 distinct random prices, 282 were only in old, 282 only in new and
+  274 "decreased", again with no warning. With 20 prices, 58 runs of 60 had one-sided records.
+- A unique id beside the price makes it rare, and `--key` then cures it. Without the key, 100,000
+  such CSV rows gave 5 only in old and 5 only in new.
+
+**2. When a version keeps only a few rows, they're paired with strangers and there's no warning.**
+
+```sh
+python3 -c 'import random
+random.seed(1); print("id,city,amount")
+for i in range(100000): print(i, random.choice(["Oslo","Rome","Lima"]), random.randrange(100000), sep=",")' > sales.csv
+oldnew sales.csv -f csv --old cat --new 'sed 2,99991d'
+```
+
+- Right: 10 matched and 99,990 only in old, as with `--lookahead 100000`, or else the warning to raise
+  `--lookahead`. NOTES.md allows wrong pairs after so long a gap, but says that "the report warns when
+  it had little to go by". It does warn if the last 20 rows are kept.
+- Seen: 0 matched and 10 changed, with examples such as `id: "3" -> "99990"`, and no warning. So a
+  filter that's too strict looks like one that also corrupts ids and amounts.
+- With 4 random rows kept of 100,000, 22 runs of 40 missed a match, and 20 of those had no warning.
+
+**3. A CSV column with an empty name can't be given a rule.**
+
+```sh
+printf '%s\n' ,name 0,ann 1,bo 2,cy 3,di |
+  oldnew -f csv -t =ignore --old cat --new 'printf "%s\n" ,name 0,bo 1,cy 2,di'
+```
+
+- Right: 3 matched and 1 only in old. That's how pandas and R write their row numbers by default, and
+  a row number that shifts after a missing record has to be ignored. NOTES.md only excepts names with
+  `=` in them, and `--key ''` does name this column.
+- Seen: exit code 2, and `--tolerance takes NAME=VALUE`. `-t 1=ignore` names no field. With no rule,
+  the one missing record gives 3 changed, such as `"ann" -> "bo"`. The only way that I found is
+  `*=ignore`, with a rule for every other column.
+
+**4. A JSON array or object that was emptied is reported as added.**
+
+```sh
+echo '{"id":1,"tags":["a"]}' | oldnew -f jsonl --old cat --new 'sed s/\"a\"//'
+```
+
+- Right: a kind that says that `tags` was emptied, or lost an item. Both records have `tags`.
+- Seen: the kind is `tags added, tags[] removed`, the example says `tags: (absent) -> []`, and the list
+  by field counts `tags added`. Likewise `"addr":{"city":"Oslo"}` against `"addr":null` is `addr added`,
+  with `addr: (absent) -> null`.
+
+**5. The report can't tell apart two columns whose long names differ only at the end.**
+
+```sh
+q='How satisfied were you with each of the following parts of your most recent stay at one of our hotels?'
+printf '%s\n' "id,$q [Room],$q [Food]" 1,4,4 2,4,4 |
+  oldnew -f csv --old cat --new 'sed "2s/4,4/5,4/; 3s/4,4/4,5/"'
+```
+
+- Right: one kind that names `[Room]` and one that names `[Food]`, since SPEC.md groups differences by
+  which fields changed. A survey's export names the columns of a grid of questions in this way.
+- Seen: two kinds that read the same, `How satisfied ... one of our hotel... increased`. The examples
+  cut the name at the same place, so nothing says which column changed.
+
+### For the owner to decide
+The eight points above are still open. Here are five more.
+
+- **A numeric tolerance on `*` passes lost leading zeros.** With `-t '*=0.01'`, the postal code `01234`
+  against `1234` is EQUIVALENT. That's a common fault in a cleaning script. Should README.md warn of it?
+- **With `--key`, one unchanged record that moved can hide the changes to those that it passed.** Take
+  the rows `1,` `2,10` `3,20` `4,30` `5,40`, add 1 to each price, and put the row with no price last.
+  With `-k id` that gives 1 matched, 0 changed, 4 only in old and 4 only in new. NOTES.md suggests 4
+  changed and 1 on each side.
+- **A byte-order mark on every JSON line is EQUIVALENT to none,** though many parsers refuse it. In CSV,
+  only the first is skipped. Is that what NOTES.md means?
+- **A version that asks for a password on the terminal can't be compared.** `read -r pw < /dev/tty && cat`
+  "had to be stopped", and the only reason given is a library's advice to "use group: :inherit".
+  README.md doesn't say that a version can't use the terminal.
+- **Long records that differ are far slower than README.md's 10,000 a second.** 2,000 lines of 2,000
+  shuffled ids, or 31 MB, took 34 s. 2,000 rescaled JSON vectors of 1,536 numbers, or 38 MB, took 20 s
+  and 1.2 GB, against 3 s and 43 MB with `--any-order -k id`.
