@@ -20,6 +20,7 @@ None.
 12. With `--any-order`, if no key repeats within a version, two records with the same key are paired.
 13. `--allow-exit` never changes a count, a kind or an example.
 14. Two versions that exit with different codes are never called equivalent.
+15. An allowed code never hides an earlier step's failure in a pipeline on my command line.
 
 ## Other rules
 - Order matters, unless `--any-order` is given. A record that moved counts once as only in old and
@@ -33,11 +34,14 @@ None.
 - Exiting with an allowed code before the input has ended, as `head` does, is normal.
 - A version that leaves a process running ended abnormally, whatever its code. The report gives that
   as the reason if the code is allowed, and otherwise gives the code.
-- An allowed code from one step of a pipeline doesn't excuse another step's failure. The version
-  gets the code of the last step whose code isn't allowed, unless its line has `set +o pipefail`.
-- For that, if a nonzero code is allowed, a command line with `|` in it runs behind an EXIT trap. Bash
-  quotes the trap in a syntax error on the first line. If a signal kills the line's last command, the
-  report gives bash's code for it, such as 137, and not the signal's name.
+- If an allowed code hid a failure, the version gets the code of the last step that failed, in the
+  latest such pipeline. One allowed code can't hide it behind another, as in `{ a | b; } | c`. A
+  pipeline under `set +o pipefail` isn't checked, and one in a sourced file is.
+- For that, if a nonzero code is allowed, a command line with `|` in it runs behind traps, which use
+  descriptor 219. Bash quotes their `eval` in a syntax error on the first line. If a signal kills the
+  line's last command, the report gives bash's code for it, such as 137, and not the signal's name.
+- Whether a pipeline may be tested is judged partly from the line's words, so a few lines are refused
+  that hide nothing. A refusal prints no report, whatever the other version did.
 - With more than one difference, alignment in repetitive data is a best effort. It may settle a
   period or so out of step, which adds to both one-sided counts, and can pair a leftover record as
   changed.

@@ -58,7 +58,7 @@ counts: as in bash, `crash; cleanup` ends normally.
 |-|-|
 | 0 | Equivalent |
 | 1 | Different, in their records, their headers or their exit codes |
-| 2 | They couldn't be compared: a bad option, unreadable input, or no room for a temporary file. Or a named field was never seen, as below |
+| 2 | They couldn't be compared: a bad option, unreadable input, no room for a temporary file, or a line that `--allow-exit` can't check. Or a named field was never seen, as below |
 | 3 | A version ended abnormally: a nonzero exit that isn't allowed, anywhere in its pipeline, a signal, the timeout, or a process left running |
 
 In JSON, a name covers its own field and every field below it. So `meta` covers `meta.at`, `meta[]`,
@@ -90,9 +90,24 @@ The exit codes differ
   new: 0
 ```
 
-With `--allow-exit 1`, `crash | grep x` still ends abnormally, unless `crash` exits with 1 too. That's
-checked for the pipeline that ends the command line. Inside a script, a function or parentheses, or
-on a line that sets its own EXIT trap, only grep's code can be seen.
+With `--allow-exit 1`, `crash | grep x` still ends abnormally, with the code of `crash`. That holds
+whenever a version ends with an allowed code other than 0, and a pipeline anywhere on its command
+line gave that code over an earlier step's failure: in braces, parentheses, a loop, a function or
+`eval`, or before `rc=$?; exit $rc`. There are three limits:
+
+- A pipeline inside a script, or inside `bash -c`, isn't seen.
+- Nor is a step whose code bash drops, as in `cat <(crash)`, `crash & wait` or `crash; cleanup`.
+- A crash that itself exits with an allowed code is taken as normal.
+
+The check uses bash's traps, so a loop of bash's own commands takes about 15 microseconds longer for
+each. A line that they can't check is refused with exit code 2, as it ends:
+
+- It sets a DEBUG, ERR or RETURN trap, removes an EXIT trap, or has `set +E` or `set +T`.
+- It ends with an allowed code other than 0, no hidden failure was found, and a pipeline that's
+  tested, as by `&&`, `||` or `if`, may have been the last thing in an `eval` or in some kinds of
+  subshell. Examples are `eval 'a | b' && c`, `for ...; do a | b && c; done | d` and
+  `( (a) | (b) && c )`. Put such a pipeline in a function, or such a loop in braces.
+- It ends in that way, and may have taken a pipeline's code from `wait`, as in `a | b & wait $!`.
 
 ## Outputs in any order
 If a version writes its records in another order, as one that works in parallel may, add
@@ -126,7 +141,7 @@ code 0 doesn't apply to `--help`.
 
 A version's exit code is the one that bash gives for its whole command line. That a step's crash
 shows in that code isn't proved, and isn't always so. Bash drops the code of a step in `<(...)` or in
-the background, and an allowed code can hide a crash earlier in its pipeline.
+the background, and finding a crash behind an allowed code is only tested.
 
 That all of a version's output reaches the comparison isn't proved either. A process that's still
 writing a second after its version's shell has ended is killed, even if it was only waiting for a
@@ -162,8 +177,8 @@ are the very ones that went in is only tested.
 
 Either way:
 
-- A version is recorded as having exited with a code only if the system reported that code and all
-  of the output was read. Keeping track of which version an exit belongs to is only tested.
+- A version is recorded as having ended normally only if the system reported that code, all of the
+  output was read, and no failure was found behind the code. Keeping track of which version an exit belongs to is only tested.
 - **Two versions that ended differently are never called equivalent,** and neither are two that
   ended abnormally in the same way. Whether such a run then exits with 1 or with 3 is only tested.
 - **If a named field was never seen, `*` passes no changed record.** With a rule for `*`, and a rule
@@ -198,7 +213,7 @@ the claims of Stet's libraries, and that reading a number and applying `case` an
   against a plain model; that shuffling changes no count; and memory, which slow/any_order.sh tries
   on ten million rows.
 - With `--allow-exit`: that it changes no count, kind or example, and that an allowed code doesn't
-  hide the failure of an earlier step in a plain pipeline that ends the command line.
+  hide the failure of an earlier step in a pipeline, on some 650 shapes of command line.
 - That timing doesn't change the counts, beyond the cases that are proved above.
 - That only records with the same key are paired, and which options are refused.
 - On real processes: that both get the same input, that either can finish before the other reads

@@ -9,7 +9,6 @@ import ./backlog { Lookahead }
 import ./comparison { Comparison }
 import ./decoder { Format, Layout }
 import ./pairing { Pairing }
-import ./pipeline
 import ./pool { Pool }
 import ./report { Outcome }
 import ./runner
@@ -91,8 +90,8 @@ fn compare(options: Options) -> u8 {
   }
 
   setup = runner.Setup {
-    old_command: pipeline.with_exit_check(options.old_command, options.allow_exit),
-    new_command: pipeline.with_exit_check(options.new_command, options.allow_exit),
+    old_command: options.old_command,
+    new_command: options.new_command,
     layout: Layout { format: options.format, has_header: not options.no_header },
     timeout: options.timeout else forever,
     allowed_codes: options.allow_exit,
@@ -108,6 +107,10 @@ fn compare(options: Options) -> u8 {
   outcome = runner.run(setup, input, compared) catch e {
     return match e {
       runner.Trouble(:unreadable_input(cause)) => trouble("can't read the input: {cause}")
+      runner.Trouble(:unchecked(side, cause)) => {
+        option = if side is :old_version { "--old" } else { "--new" }
+        trouble("--allow-exit can't check the pipelines of {option}: {cause.reason}")
+      }
       runner.Trouble(:interrupted) => trouble("interrupted")
       io.Error(cause) => trouble("can't use a temporary file: {cause}")
     }

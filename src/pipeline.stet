@@ -1,26 +1,98 @@
 // Keeps an allowed exit code from hiding a crash. Bash gives a pipeline the code of the last step
 // that didn't exit with 0, so `crash | grep x` exits with grep's 1, as if the work had been done.
-import ./verdict { AllowedCode }
+// The traps in pipeline.bash send notes on such pipelines, in among the version's standard error.
+import exec
+import ./line_shape { LineShape }
+import ./verdict { AllowedCode, is_allowed }
 
-// Runs as the shell exits. If its code came from a pipeline, it takes that of the last step whose
-// code isn't allowed. It compares `last` with the shell's code, since `exit` leaves an earlier
-// pipeline's codes in PIPESTATUS.
-const exit_check: List<Text> = [
-  `set -- "$?" "${PIPESTATUS[@]}"; last=0 failed=0;`,
-  `for step in "${@:2}"; do`,
-  `case $step in 0) ;; ALLOWED) last=$step ;; *) last=$step failed=$step ;; esac;`,
-  `done;`,
-  `if [[ -o pipefail && $last = "$1" && $failed != 0 ]]; then exit "$failed"; fi;`,
-]
+const traps: Str = embed "pipeline.bash"
 
-// A command line that has nothing to hide is left as it is. The check shares the first line, so
-// that bash's messages keep their line numbers, and it prints nothing under `set -x`.
-pub fn with_exit_check(command_line: Str, allowed: [AllowedCode]) -> Text {
-  if allowed.all(code => code == 0) or not command_line.contains("|") { return command_line }
-  check = exit_check.join(" ").replace("ALLOWED", allowed.map(code => "{code}").join("|"))
-  "trap '\{ {check} } 2> /dev/null' EXIT; {command_line}"
+// A note is this, some text and a line feed.
+const note_start = "\u{0}oldnew "
+
+// Why there's no telling whether an allowed code hid a crash.
+pub table Unchecked | reason: Str {
+  unseen            | "one that's tested, as by && or if, may be the last in an eval or a subshell"
+  background        | "it may have waited for one in the background"
+  own_trap          | "it traps DEBUG, ERR or RETURN, removes an EXIT trap, or has set +E or +T"
 }
 
-expect with_exit_check("a | b", []) == "a | b"
-expect with_exit_check("a | b", [0]) == "a | b"
-expect with_exit_check("a && b", [1]) == "a && b"
+pub type Watch {
+  allowed: List<AllowedCode>,
+  shape: LineShape,
+  unread: List<u8> = [],  // what may be the beginning of a note
+  // For an allowed code other than 0, the latest failure that a pipeline gave it over.
+  pub readonly hidden: Map<Int, Int> = Map(),
+  unseen_ends: Set<Text> = Set(),  // the subshells that a tested pipeline may have ended unseen
+  has_tested_eval: Bool = false,
+  has_waited: Bool = false,  // `wait $!` gives a pipeline's code, and not those of its steps
+  has_own_trap: Bool = false,
+}
+
+// Returns none if the command line has nothing to hide.
+pub fn Watch.of(command_line: Str, allowed: [AllowedCode]) -> Watch? {
+  if allowed.all(code => code == 0) or not command_line.contains("|") { return none }
+  Watch { allowed: copy allowed, shape: LineShape.of(command_line) }
+}
+
+// The traps come in a variable, so that bash's messages keep their line numbers.
+pub fn with_traps(command_line: Str) -> (Text, exec.Variable) {
+  (
+    "eval \"$OLDNEW_TRAPS\"; unset OLDNEW_TRAPS; {command_line}",
+    exec.Variable { name: "OLDNEW_TRAPS", value: traps },
+  )
+}
+
+// Takes the next chunk of standard error, and returns it without the notes.
+pub fn Watch.sift(edit self, chunk: [u8]) -> List<u8> {
+  bytes = @unread + chunk
+  var errors = List<u8>(), rest = bytes[..]
+  while rest.cut_bytes(note_start) is (before, some(after))
+      and after.cut('\n') is (note, some(later)) {
+    errors.extend(before)
+    @read_note(note.utf8_lossy())
+    rest = later
+  }
+
+  last = rest[(rest.find_last(0) else rest.size)..]
+  held = if note_start.bytes.starts_with(last.first_items(note_start.size)) { last.size } else { 0 }
+  errors.extend(rest[..rest.size - held])
+  @unread = copy rest.last_items(held)
+  errors
+}
+
+fn Watch.read_note(edit self, note: Str) {
+  match note.cut(' ') {
+    ("own_trap", _) => @has_own_trap = true
+    ("tested_eval", _) => @has_tested_eval = true
+    ("waited", _) => @has_waited = true
+    ("began", some(pid)) => if @shape.may_test_in_bare_step { @unseen_ends.add(pid) }
+    ("skipped", some(pid)) => if @shape.may_test_compound_steps { @unseen_ends.add(pid) }
+    ("ended", some(pid)) => @unseen_ends.swap_remove(pid)
+    else => @add_pipeline(note.words().filter_map(word => word.to_int()).filter(code => code != 0))
+  }
+}
+
+// Takes the codes of its steps, apart from the zeros.
+fn Watch.add_pipeline(edit self, codes: [Int]) {
+  given = codes.last() else return
+  if not is_allowed(given, @allowed) { return }
+
+  // An earlier step's code may itself have hidden a failure, as in `{ crash | grep x; } | clean`.
+  for code in reverse codes[..codes.size - 1] {
+    failure = if is_allowed(code, @allowed) { @hidden.get(code) else continue } else { code }
+    @hidden[given] = failure
+    return
+  }
+}
+
+// Takes the code that the version exited with, and returns that of the step whose failure it hides.
+pub fn Watch.failure_behind(self, code: Int) -> Int? {
+  // The line was stopped before it could undo the traps.
+  if @has_own_trap { fail Unchecked.own_trap }
+  if @hidden.get(code) is some(failure) { return failure }
+  if code == 0 or not is_allowed(code, @allowed) { return none }
+  if @has_tested_eval or not @unseen_ends.is_empty() { fail Unchecked.unseen }
+  if @has_waited and @shape.may_run_in_background { fail Unchecked.background }
+  none
+}

@@ -123,7 +123,7 @@ fn Outcome.run_text(self, name: Str, run: Run, records: Int) -> Text {
 
 fn ending_text(ending: Ending, allowed: [AllowedCode]) -> Text {
   match ending {
-    :exited(code) => "exited with {code}"
+    :exited(code) | :hid_failure(code) => "exited with {code}"
     :killed(number) => match unix.SignalKind.of_number(number) {
       some(signal) => "was killed by SIG{signal.name.upper_ascii()}"
       none => "was killed by signal {number}"

@@ -46,8 +46,15 @@ test "the commonest kinds come first, and the rest are summed up" {
 }
 
 test "the same records aren't equivalent after an abnormal end" {
-  ending: Ending =
-    each(:exited(1), :killed(9), :timed_out, :left_processes(0), :stopped, :not_started)
+  ending: Ending = each(
+    :exited(1),
+    :killed(9),
+    :timed_out,
+    :left_processes(0),
+    :hid_failure(9),
+    :stopped,
+    :not_started,
+  )
   var result = outcome(["a"], ["a"])
   expect result.verdict() == :equivalent
   if each(true, false) { result.old_run.ending = ending } else { result.new_run.ending = ending }
@@ -60,6 +67,7 @@ const endings: List<(Ending, Text, Bool)> = [
   (:exited(1), "exited with 1", true),
   (:exited(4), "exited with 4", true),
   (:exited(5), "exited with 5", false),
+  (:hid_failure(9), "exited with 9", false),
   (:killed(1), "was killed by SIGHUP", false),
   (:left_processes(0), "exited while a process that it started was still running", false),
   (:left_processes(4), "exited while a process that it started was still running", false),

@@ -4,6 +4,7 @@ import io
 import tasks
 import ./decoder { Layout }
 import ./pairing { Pairing }
+import ./pipeline { Unchecked }
 import ./report { Outcome }
 import ./tally { Side }
 import ./verdict { AllowedCode }
@@ -17,7 +18,7 @@ pub data Setup {
   allowed_codes: List<AllowedCode>,
 }
 
-pub type Trouble = unreadable_input(io.Error) | interrupted
+pub type Trouble = unreadable_input(io.Error) | unchecked(Side, Unchecked) | interrupted
 
 const max_queued_bytes = 256 << 10
 
@@ -32,8 +33,8 @@ pub fn run(setup: Setup, take input: io.Reader, take compared: Pairing) -> Outco
 
   var running = Children<Side>.new(max_queued_bytes)
   var versions = [
-    Version.start(edit running, :old_version, setup.old_command, setup.layout, setup.timeout),
-    Version.start(edit running, :new_version, setup.new_command, setup.layout, setup.timeout),
+    start(edit running, :old_version, setup),
+    start(edit running, :new_version, setup),
   ]
   run_to_end(edit running, edit versions, edit input, edit compared) catch e {
     running.stop_all()
@@ -50,6 +51,11 @@ pub fn run(setup: Setup, take input: io.Reader, take compared: Pairing) -> Outco
     findings,
     allowed_codes: setup.allowed_codes,
   }
+}
+
+fn start(edit running: Children<Side>, side: Side, setup: Setup) -> Version {
+  line = if side is :old_version { setup.old_command } else { setup.new_command }
+  Version.start(edit running, side, line, setup.allowed_codes, setup.layout, setup.timeout)
 }
 
 fn run_to_end(
@@ -101,7 +107,9 @@ fn handle(edit versions: [Version], take event: children.Event<Side>) {
   match take event {
     :output(side, chunk) => versions[Int(side)].add_output(chunk)
     :error(side, chunk) => versions[Int(side)].add_errors(chunk)
-    :exited(side, result) => versions[Int(side)].end(result)
+    :exited(side, result) => versions[Int(side)].end(result) catch cause {
+      fail Trouble.unchecked(side, cause)
+    }
     :writable(_) => {}
   }
 }

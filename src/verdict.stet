@@ -4,6 +4,7 @@ import ./tally { Counts }
 // How a version's run ended.
 pub type Ending =
   | exited(Int)
+  | hid_failure(Int)  // It exited with an allowed code, over a step that exited with this one.
   | killed(Int)
   | timed_out
   | left_processes(Int)  // It exited with this code while something that it started still ran.

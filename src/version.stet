@@ -5,10 +5,11 @@ import exec
 import streams
 import ./decoder { Decoder, Layout }
 import ./pairing { Pairing }
+import ./pipeline { Watch }
 import ./report { Run }
 import ./spool { Spool }
 import ./tally { Side }
-import ./verdict { Ending }
+import ./verdict { AllowedCode, Ending }
 
 const kept_error_bytes = 1000
 
@@ -20,6 +21,7 @@ pub type Version {
   output: Spool,
   decoder: Decoder,
   errors: streams.Tail,
+  watch: Watch?,
   ending: Ending? = none,
 }
 
@@ -27,10 +29,11 @@ pub fn Version.start(
   edit running: Children<Side>,
   side: Side,
   command_line: Str,
+  allowed: [AllowedCode],
   layout: Layout,
   timeout: Duration,
 ) -> Version {
-  options = exec.Start {
+  var options = exec.Start {
     input: :pipe,
     output: :pipe,
     error: :pipe,
@@ -38,8 +41,16 @@ pub fn Version.start(
     group: :tree(1s),
   }
 
+  watch = Watch.of(command_line, allowed)
+  var line: Text = command_line
+  if watch is not none {
+    (watched_line, traps) = pipeline.with_traps(command_line)
+    line = watched_line
+    options.env.push(traps)
+  }
+
   // Without pipefail, a crash early in a pipeline would look like a normal end.
-  command = exec.any_program("bash", ["-o", "pipefail", "-c", "--", command_line])
+  command = exec.any_program("bash", ["-o", "pipefail", "-c", "--", line])
   if not running.add(side, exec.start(command, options), timeout) { panic("each side starts once") }
   Version {
     side,
@@ -47,6 +58,7 @@ pub fn Version.start(
     output: Spool(),
     decoder: Decoder(layout),
     errors: streams.Tail.new(kept_error_bytes),
+    watch,
   }
 }
 
@@ -86,15 +98,28 @@ fn Version.stop_input(edit self) {
 
 pub fn Version.add_output(edit self, take chunk: List<u8>) { @output.push(chunk) }
 
-pub fn Version.add_errors(edit self, chunk: [u8]) { @errors.add(chunk) }
+pub fn Version.add_errors(edit self, chunk: [u8]) {
+  if edit @watch is some(watch) { @errors.add(watch.sift(chunk)) } else { @errors.add(chunk) }
+}
 
 pub fn Version.end(edit self, run: exec.RunResult) {
-  claim every code: Int {
-    (@ending == Ending.exited(code)) == (run.status == :exited(code) and run.complete)
+  claim if succeeds {
+    every code: Int {
+      (@ending == Ending.exited(code))
+        == (run.status == :exited(code) and run.complete and not @hides_a_failure(code))
+    }
   }
 
   @ending = ending_of(run)
+  if @ending is some(:exited(code)) and @watch is some(watch) {
+    if watch.failure_behind(code) is some(failure) { @ending = Ending.hid_failure(failure) }
+  }
+
   @stop_input()
+}
+
+spec fn Version.hides_a_failure(self, code: Int) -> Bool {
+  @watch is some(watch) and watch.hidden.has(code)
 }
 
 fn ending_of(run: exec.RunResult) -> Ending {
