@@ -21,6 +21,7 @@ None.
 13. `--allow-exit` never changes a count, a kind or an example.
 14. Two versions that exit with different codes are never called equivalent.
 15. An allowed code never hides an earlier step's failure in a pipeline on my command line.
+16. How busy the comparison is never decides whether a version ended normally, `--timeout` aside.
 
 ## Other rules
 - Order matters, unless `--any-order` is given. A record that moved counts once as only in old and
@@ -87,8 +88,9 @@ None.
   little to go by.
 - Only the first 10,000 kinds are kept apart, and later ones count among the "other kinds". The list
   by field has the same limit. With `--any-order`, the first are those with the earliest old lines.
-- A version's processes get one second to end after its shell has. Its standard error isn't
-  compared, and the end of it is shown if the version ended abnormally.
+- If a leftover process was still writing when it was killed, as `yes &` is, its version's output is
+  taken to end about 8 MB after its shell did, or wherever the comparison had got to by then.
+- A version's standard error isn't compared, and the end of it is shown if it ended abnormally.
 - For each part of its kind, such as `v[] increased`, an example shows the first three changes. They
   go by field name and then position. One last line counts all the rest, as in `and 2 more changes`.
 - The report spells out invisible characters with a backslash, and doubles a real backslash.

@@ -76,6 +76,11 @@ an unclosed CSV quote holds all that follows it, up to the next quote. Two milli
 fields took 3 s and 13 MB when they all matched, and 16 s and 200 MB when they all changed. Outputs
 that have nothing to do with each other are slower, at about 10,000 records a second.
 
+A version's processes get one second to end after its shell has, and are then killed. Meanwhile their
+output is read as it comes, into `$TMPDIR` if need be, and the time that they wait for that doesn't
+count. So a helper such as `> >(sort)` isn't hurried by a slow comparison. A leftover such as `yes &`
+can take a few gigabytes there before it's killed.
+
 ## Exit codes that you expect
 Some commands exit with a nonzero code though their work is done, as `grep` does with 1 when it keeps
 nothing. `--allow-exit 1` makes that a normal end for both versions, and 0 always is one. The report
@@ -143,9 +148,8 @@ A version's exit code is the one that bash gives for its whole command line. Tha
 shows in that code isn't proved, and isn't always so. Bash drops the code of a step in `<(...)` or in
 the background, and finding a crash behind an allowed code is only tested.
 
-That all of a version's output reaches the comparison isn't proved either. A process that's still
-writing a second after its version's shell has ended is killed, even if it was only waiting for a
-slow comparison. The run is then inconclusive, and its counts leave out what was lost.
+That all of a version's output reaches the comparison isn't proved either. If a process is killed
+while it's still writing, the run is inconclusive, and its counts leave out what was lost.
 
 Telling whether two headers agree is only tested.
 
@@ -217,6 +221,6 @@ the claims of Stet's libraries, and that reading a number and applying `case` an
 - That timing doesn't change the counts, beyond the cases that are proved above.
 - That only records with the same key are paired, and which options are refused.
 - On real processes: that both get the same input, that either can finish before the other reads
-  anything, that a signal gives no verdict, and that no process or file is left behind.
+  anything, that a busy comparison doesn't change how one ends, that a signal gives no verdict, and that no process or file is left behind.
 
 NOTES.md has the finer rules.

@@ -2,16 +2,19 @@
 //
 // Reads the command line, runs the comparison, and prints the report.
 import cli
+import cores
 import io
 import sockets
 import system
 import ./backlog { Lookahead }
 import ./comparison { Comparison }
 import ./decoder { Format, Layout }
+import ./handoff { Handoff, Slots, Trouble }
 import ./pairing { Pairing }
 import ./pool { Pool }
 import ./report { Outcome }
 import ./runner
+import ./supervisor { Commands, Job, Threads }
 import ./tolerances { InexactKey, Tolerances, UnknownRule }
 import ./verdict { AllowedCode }
 
@@ -89,10 +92,9 @@ fn compare(options: Options) -> u8 {
     return trouble("--any-order needs a --key to pair records under a numeric tolerance")
   }
 
-  setup = runner.Setup {
+  commands = Commands {
     old_command: options.old_command,
     new_command: options.new_command,
-    layout: Layout { format: options.format, has_header: not options.no_header },
     timeout: options.timeout else forever,
     allowed_codes: options.allow_exit,
   }
@@ -104,15 +106,17 @@ fn compare(options: Options) -> u8 {
     :in_order(Comparison(declared, options.lookahead, options.examples))
   }
 
-  outcome = runner.run(setup, input, compared) catch e {
+  layout = Layout { format: options.format, has_header: not options.no_header }
+  outcome = runner.run(commands, layout, input, compared) catch e {
     return match e {
-      runner.Trouble(:unreadable_input(cause)) => trouble("can't read the input: {cause}")
-      runner.Trouble(:unchecked(side, cause)) => {
+      Trouble(:unreadable_input(cause)) => trouble("can't read the input: {cause}")
+      Trouble(:unchecked(side, cause)) => {
         option = if side is :old_version { "--old" } else { "--new" }
         trouble("--allow-exit can't check the pipelines of {option}: {cause.reason}")
       }
-      runner.Trouble(:interrupted) => trouble("interrupted")
-      io.Error(cause) => trouble("can't use a temporary file: {cause}")
+      Trouble(:interrupted) => trouble("interrupted")
+      Trouble(:no_temporary_file(cause)) | io.Error(cause) =>
+        trouble("can't use a temporary file: {cause}")
     }
   }
 
@@ -128,7 +132,12 @@ fn main() -> u8 {
   claim if result == 0 { compare returned 0 or cli.report returned 0 }
 
   options = cli.read<Options>("oldnew") catch e { return cli.report(e) }
-  (exit_code, received) = sockets.until_signal([:int, :term, :hup], 15s, () => compare(options))
+  (exit_code, received) = sockets.until_signal([:int, :term, :hup], 15s, () => {
+    with Handoff = Slots(), Threads = cores.Crew<Job>.new(1) {
+      cores.with_threads(Threads, () => compare(options), supervisor.supervise)
+    }
+  })
+
   if received is some(signal) { Signals.exit_with_signal(signal) }
   exit_code
 }

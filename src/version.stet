@@ -1,12 +1,13 @@
 // One of the two running commands, with a queue on each side of it. Because of the queues, it never
-// has to wait for the other version, or for the comparison to need its output.
+// has to wait for the other version.
 import children { Children }
 import exec
+import io
 import streams
-import ./decoder { Decoder, Layout }
-import ./pairing { Pairing }
+import unix { Machine }
+import ./handoff { Exit, Handoff }
+import ./lingering { Lingering }
 import ./pipeline { Watch }
-import ./report { Run }
 import ./spool { Spool }
 import ./tally { Side }
 import ./verdict { AllowedCode, Ending }
@@ -19,10 +20,14 @@ pub type Version {
   unsent: List<u8>? = none,  // the chunk that its pipe had no room for
   takes_input: Bool = true,
   output: Spool,
-  decoder: Decoder,
+  output_bytes: Int = 0,       // how much of that is still to be compared
+  overflow: io.Error? = none,  // why the rest of it couldn't be stored
   errors: streams.Tail,
   watch: Watch?,
+  lingering: Lingering? = none,
+  last_look: MonotonicTime,  // when `keep_time` last did anything
   ending: Ending? = none,
+  pub readonly is_handed_over: Bool = false,  // whether the comparison has been given its exit
 }
 
 pub fn Version.start(
@@ -30,15 +35,14 @@ pub fn Version.start(
   side: Side,
   command_line: Str,
   allowed: [AllowedCode],
-  layout: Layout,
   timeout: Duration,
 ) -> Version {
   var options = exec.Start {
     input: :pipe,
     output: :pipe,
     error: :pipe,
-    // All that it starts is tracked, and is killed if it's still running a second after the end.
-    group: :tree(1s),
+    // All that it starts is tracked. `keep_time` decides when what outlives it is killed.
+    group: :tree(forever),
   }
 
   watch = Watch.of(command_line, allowed)
@@ -56,9 +60,9 @@ pub fn Version.start(
     side,
     input: Spool(),
     output: Spool(),
-    decoder: Decoder(layout),
     errors: streams.Tail.new(kept_error_bytes),
     watch,
+    last_look: Clock.monotonic(),
   }
 }
 
@@ -96,10 +100,42 @@ fn Version.stop_input(edit self) {
   @input = Spool()
 }
 
-pub fn Version.add_output(edit self, take chunk: List<u8>) { @output.push(chunk) }
+pub fn Version.add_output(edit self, take chunk: List<u8>) {
+  size = chunk.size
+  if @overflow is none {
+    _ = @output.push(chunk) catch e {
+      // If it's about to be cut off, the rest won't be missed.
+      if @lingering is none { fail e }
+      @overflow = e
+    }
+  }
+
+  stored = if @overflow is none { size } else { 0 }
+  @output_bytes += stored
+  if edit @lingering is some(clock) { clock.add_output(stored) }
+}
 
 pub fn Version.add_errors(edit self, chunk: [u8]) {
+  if edit @lingering is some(clock) { clock.add_output(0) }
   if edit @watch is some(watch) { @errors.add(watch.sift(chunk)) } else { @errors.add(chunk) }
+}
+
+// Whether its shell has ended, and it hasn't.
+pub fn Version.is_lingering(self) -> Bool { @lingering is not none }
+
+// Call this after each round of the event loop, with how long the round waited for news.
+pub fn Version.keep_time(edit self, edit running: Children<Side>, waited: Duration) {
+  shell = running.child(@side) else return
+  now = Clock.monotonic()
+  if edit @lingering is some(clock) {
+    if clock.runs_out(now - @last_look, waited) { running.stop(@side) }
+    @last_look = now
+  } else if now - @last_look >= lingering.tick {
+    // The child itself is only seen to end once all that it started has.
+    pid = Exec.pid(shell)
+    if pid > 0 and Machine.process(pid) is :failed(:missing) { @lingering = Lingering {} }
+    @last_look = now
+  }
 }
 
 pub fn Version.end(edit self, run: exec.RunResult) {
@@ -115,6 +151,9 @@ pub fn Version.end(edit self, run: exec.RunResult) {
     if watch.failure_behind(code) is some(failure) { @ending = Ending.hid_failure(failure) }
   }
 
+  clock = @lingering.take() else Lingering {}
+  if @overflow is some(cause) and not clock.was_cut_off() { fail cause }
+  @output_bytes -= clock.cut_bytes()
   @stop_input()
 }
 
@@ -132,33 +171,33 @@ fn ending_of(run: exec.RunResult) -> Ending {
     :exited(code) => if run.complete { :exited(code) } else { :left_processes(code) }
     :killed(signal) => :killed(signal)
     :timed_out => :timed_out
-    :needs_terminal | :too_large | :canceled => :stopped
+    // It was stopped for lingering, so its shell had already ended.
+    :canceled => match run.stop_result {
+      some(:exited(code)) => :left_processes(code)
+      some(:killed(signal)) => :killed(signal)
+      else => :stopped
+    }
+    :needs_terminal | :too_large => :stopped
     :not_runnable | :failed(_) => :not_started
   }
 }
 
-// Moves a little output on its way. Returns false if there's none, or it isn't needed yet.
-pub fn Version.pass_output(edit self, edit compared: Pairing) -> Bool {
-  if not compared.needs(@side) { return false }
-  found = @decoder.next_records()
-  if not found.is_empty() {
-    compared.add(@side, found, is_last: false)
-  } else if @decoder.has_ended {
-    compared.add(@side, [], is_last: true)
-  } else if @output.pop() is some(chunk) {
-    @decoder.add(chunk)
-  } else if @ending is not none {
-    @decoder.end()
+// Gives the comparison the next piece, if there is one and there's room for it.
+pub fn Version.hand_over(edit self) -> Bool {
+  claim before Handoff.put(_, piece) {
+    if piece is :exit(exit) { old @ending == exit.ending }
+  }
+
+  if @is_handed_over or not Handoff.has_room(@side) { return false }
+  if @output_bytes > 0 {
+    chunk = @output.pop() else panic("the queue has at least that many bytes")
+    @output_bytes -= chunk.size
+    Handoff.put(@side, :chunk(chunk))
   } else {
-    return false
+    ending = @ending else return false
+    Handoff.put(@side, :exit(Exit { ending, errors: @errors.bytes() }))
+    @is_handed_over = true
   }
 
   true
-}
-
-pub fn Version.run(self) -> Run {
-  claim @ending == result.ending
-
-  ending = @ending else panic("the comparison only finishes once both versions have ended")
-  Run { ending, header: @decoder.header, errors: @errors.bytes() }
 }
