@@ -1016,3 +1016,47 @@ test "allowed codes decide the verdict, and change no count, kind or example" (
     }
   })
 }
+
+test "an array or object with contents in just one version was emptied, filled in or retyped" {
+  was = prints_lines([`{"id":1,"tags":["a"]}`, `{"id":2,"addr":null}`, `{"id":3,"v":[7]}`])
+  now = prints_lines([`{"id":1,"tags":[]}`, `{"id":2,"addr":{"city":"Oslo"}}`, `{"id":3,"v":7}`])
+  with_versions(was, now, () => {
+    expect run_command("{both} -f jsonl -k id {each("", "--any-order")}") == CommandResult {
+      exit_code: 1,
+      stdout: """
+        DIFFERENT
+
+        old: 3 records, exited with 0
+        new: 3 records, exited with 0
+
+          0  matched
+          3  changed
+          0  only in old
+          0  only in new
+
+        Changed records, by kind
+          1 record: tags emptied, tags[] removed
+            old line 1, new line 1
+              tags: [...] -> []
+              tags[0]: "a" -> (absent)
+          1 record: addr filled in, addr.city added
+            old line 2, new line 2
+              addr: null -> \{...}
+              addr.city: (absent) -> "Oslo"
+          1 record: v changed type, v[] removed
+            old line 3, new line 3
+              v: [...] -> 7
+              v[0]: 7 -> (absent)
+
+        Changed records, by field
+          1  tags emptied
+          1  tags[] removed
+          1  addr filled in
+          1  addr.city added
+          1  v changed type
+          1  v[] removed
+
+        """,
+    }
+  })
+}
