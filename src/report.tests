@@ -1,5 +1,6 @@
 import ./comparison { Comparison }
 import ./samples { declared, record }
+import ./tolerances { Tolerances }
 
 const normal = Run { ending: :exited(0) }
 
@@ -191,4 +192,89 @@ test "an example shows three changes of each part, in order, and counts all the 
   text = Outcome { old_run: normal, new_run: normal, findings: Findings.of(compared) }.text(1)
   expect text.lines().filter_map(line => line.strip_prefix("      ")).join("\n")
     == expected.join("\n")
+}
+
+table Leaf     | json: Str | is_blank: Bool {
+  null         | "null"    | true
+  blank        | `""`      | true
+  empty_array  | "[]"      | true
+  empty_object | `{}`      | true
+  word         | `"[...]"` | false
+  zero         | "0"       | false
+}
+
+// The members are named so that one's name begins another's, or looks like a path.
+table Member | json: Str | shown: Str {
+  plain      | `"a"`     | ".a"
+  longer     | `"a-"`    | ".a-"
+  dotted     | `"a.a"`   | `["a.a"]`
+  brackets   | `"[]"`    | `["[]"]`
+}
+
+type Tree = leaf(Leaf) | array(Tree, Tree?) | object(Member, Tree, Tree?)
+
+// Its children, each with the text before it in the JSON, and the step that leads to it.
+fn Tree.children(self) -> List<(Text, Text, Tree)> {
+  match self {
+    :leaf(_) => []
+    :array(first, none) => [("", "[0]", first)]
+    :array(first, some(second)) => [("", "[0]", first), ("", "[1]", second)]
+    :object(name, first, none) => [("{name.json}:", name.shown, first)]
+    :object(name, first, some(second)) => [
+      ("{name.json}:", name.shown, first),
+      (`"b":`, ".b", second),
+    ]
+  }
+}
+
+fn Tree.json(self) -> Text {
+  inside = @children().map(((name, _, child)) => name + child.json()).join(",")
+  match self {
+    :leaf(leaf) => leaf.json
+    :array(_, _) => "[{inside}]"
+    :object(_, _, _) => "\{{inside}}"
+  }
+}
+
+fn Tree.add_places(self, path: Str, edit places: Map<Text, Tree>) {
+  places[if path.is_empty() { "(value)" } else { path.trim_prefix(".") }] = self
+  for (_, step, child) in @children() { child.add_places("{path}{step}", edit places) }
+}
+
+fn shown_tree(tree: Tree?) -> Text {
+  match tree {
+    none => "(absent)"
+    some(:leaf(leaf)) => leaf.json
+    some(:array(_, _)) => "[...]"
+    some(:object(_, _, _)) => `{...}`
+  }
+}
+
+// This goes by the JSON itself, where the program only has the fields that it was flattened into.
+test "each change shows what the two records have at that place" (was: Tree, now: Tree) {
+  var olds = Map<Text, Tree>(), news = Map<Text, Tree>()
+  was.add_places("", edit olds)
+  now.add_places("", edit news)
+  var expected = List<Text>(), expected_kinds = Map<Text, Text>()
+  for place in Set.of(olds.keys() + news.keys()) {
+    (a, b) = (olds.get(place), news.get(place))
+    if a == b or not (a is some(:leaf(_)) or b is some(:leaf(_))) { continue }
+    text = "{place}: {shown_tree(a)} -> {shown_tree(b)}"
+    expected.push(text)
+    if a is some(:array(_, _) | :object(_, _, _)) and b is some(:leaf(leaf)) {
+      expected_kinds[text] = if leaf.is_blank { "emptied" } else { "changed type" }
+    } else if b is some(:array(_, _) | :object(_, _, _)) and a is some(:leaf(leaf)) {
+      expected_kinds[text] = if leaf.is_blank { "filled in" } else { "changed type" }
+    }
+  }
+
+  found = changes.between(
+    Record.new(1, "", try json_fields.fields_of(was.json())),
+    Record.new(1, "", try json_fields.fields_of(now.json())),
+    Tolerances.of([], [], :paths),
+  )
+  expect found.map(change_text).sorted() == expected.sorted()
+  for change in found {
+    if expected_kinds.get(change_text(change)) is some(label) { expect change.how().label == label }
+  }
 }
