@@ -22,6 +22,7 @@ None.
 14. Two versions that exit with different codes are never called equivalent.
 15. An allowed code never hides an earlier step's failure in a pipeline on my command line.
 16. How busy the comparison is never decides whether a version ended normally, `--timeout` aside.
+17. The report never calls a field absent from a record that has it.
 
 ## Other rules
 - Order matters, unless `--any-order` is given. A record that moved counts once as only in old and
@@ -77,6 +78,10 @@ None.
   positions have to agree too.
 - `(value)` and `(unparsed)` have nothing below them.
 - A record has a named field if it has any field that the name covers.
+- Where one version has a JSON array or object with contents and the other has any other value, it's
+  shown as `[...]` or `{...}`. It's "emptied" if it became `[]`, `{}`, `null` or `""`, "filled in" for
+  the reverse, and otherwise "changed type". A whole line counts too, as `(value)`. An array against
+  an object, both with contents, only gets the changes below it.
 - `tags[]=ignore` still reports an array that became empty. `tags=ignore` doesn't.
 - Without a key, two records can be a changed pair if some field shares a word, or each has only one
   field. Where a missing record and a changed one explain things equally well, it's taken as missing.

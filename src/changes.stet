@@ -2,6 +2,7 @@
 part proofs/changes
 
 import unicode
+import ./json_fields
 import ./numbers { Number }
 import ./records { Field, Record, Value }
 import ./tolerances { Tolerances }
@@ -80,7 +81,26 @@ pub fn between(was: Record, now: Record, tolerances: Tolerances) -> List<Change>
     }
   }
 
+  if tolerances.naming is :paths { show_containers(edit found, was, now) }
   found
+}
+
+// Where one record seems to lack a JSON field, it may have an array or an object there.
+fn show_containers(edit found: [Change], was: Record, now: Record) {
+  var name: Text? = none, olds = Map<List<Int>, Value>(), news = Map<List<Int>, Value>()
+  for edit each in found {
+    if each.was is not none and each.now is not none { continue }
+
+    // The changes are sorted by name, so a long array's items share one search.
+    if name != each.field {
+      name = each.field
+      olds = json_fields.containers_named(each.field, each.indexes.size, was)
+      news = json_fields.containers_named(each.field, each.indexes.size, now)
+    }
+
+    if each.was is none { each.was = olds.get(each.indexes) }
+    if each.now is none { each.now = news.get(each.indexes) }
+  }
 }
 
 spec fn agree(was: Field, now: Field, tolerances: Tolerances) -> Bool {
@@ -111,6 +131,8 @@ fn change(field: Field, take was: Value?, take now: Value?) -> Change {
 pub fn Change.how(self) -> How {
   was = @was else return :added
   now = @now else return :removed
+  if was.value_type is :full_container and now.value_type is :empty_container { return :emptied }
+  if was.value_type is :empty_container and now.value_type is :full_container { return :filled }
   if is_empty(was) != is_empty(now) {
     return if is_empty(now) { :emptied } else { :filled }
   }

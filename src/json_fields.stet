@@ -1,6 +1,6 @@
 // Flattens a JSON value into fields with names such as "address.city" and "items[].price".
 import json
-import ./records { Field, Value, lone_value }
+import ./records { Field, Record, Value, lone_value, unparsed }
 
 // Each field has its whole path, so a long name above many values would take quadratic memory.
 const spare_name_bytes = 1 << 20
@@ -95,4 +95,25 @@ pub fn place_of(name: Str, indexes: [Int]) -> Text {
   }
 
   place
+}
+
+// Finds the arrays and objects with this name that have contents, by their positions. `depth` is
+// how many arrays the name is inside.
+pub fn containers_named(name: Str, depth: Size, record: Record) -> Map<List<Int>, Value> {
+  var found = Map<List<Int>, Value>()
+  path = if name == lone_value { "" } else { name }
+  for start in if path.is_empty() { [""] } else { ["{path}.", "{path}["] } {
+    first = record.fields.partition_point(field => field.name < start)
+    for field in record.fields[first..] {
+      if not field.name.starts_with(start) { break }
+      if field.name == lone_value or field.name == unparsed { continue }
+      text = if field.name[path.size..].starts_with("[]") { "[...]" } else { `{...}` }
+      _ = found.get_or_insert_by(copy field.indexes[..depth], () => Value {
+        text,
+        value_type: :full_container,
+      })
+    }
+  }
+
+  found
 }

@@ -371,9 +371,16 @@ test "a column has nothing below it" {
   })
 }
 
+test "a column isn't taken for an object" {
+  with_versions(prints("id,a.b\n1,5\n"), prints("id,a\n1,5\n"), () => {
+    expect run_command("{both} -f csv").stdout.contains("  1 record: a added, a.b removed\n")
+  })
+}
+
 test "an array that became empty is excused by its own name, and not by that of its items" {
   with_versions(prints(`{"id":1,"tags":["a"]}`), prints(`{"id":1,"tags":[]}`), () => {
-    expect run_command("{both} -f jsonl -t tags[]=ignore").exit_code == 1
+    result = run_command("{both} -f jsonl -t tags[]=ignore")
+    expect result.exit_code == 1 and result.stdout.contains("  1 record: tags emptied\n")
     expect run_command("{both} -f jsonl -t tags=ignore").exit_code == 0
   })
 }

@@ -54,3 +54,11 @@ code=0
 [ "$code" = 1 ]
 [ "$(wc -c < out)" -lt 1000 ] || { echo "one array gave $(wc -c < out) bytes of report"; exit 1; }
 grep -qxF '      and 99,997 more changes' out
+
+# Every item of a long array was emptied, and each had a member of its own. This takes a second.
+code=0
+timeout -s KILL 30 "$PROGRAM" -f jsonl --kinds 0 -k id /dev/null \
+  --old 'echo "{\"id\":1,\"v\":[$(seq -s, -f "{\"m%.0f\":1}" 100000)]}"' \
+  --new 'echo "{\"id\":1,\"v\":[$(yes {} | head -n 100000 | paste -sd,)]}"' > out || code=$?
+[ "$code" = 1 ] || { echo "a long array of emptied objects ended with $code"; exit 1; }
+grep -qF '1  changed' out
