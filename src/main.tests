@@ -1067,3 +1067,61 @@ test "an array or object with contents in just one version was emptied, filled i
     }
   })
 }
+
+test "a column whose name is empty or has = in it can have a rule" {
+  was = prints(",name,x=1\n0,ann,yes\n1,bo,no\n2,cy,yes\n3,di,no\n")
+  with_versions(was, prints(",name,x=1\n0,bo,NO\n1,cy,YES\n2,di,NO\n"), () => {
+    expect run_command("{both} -f csv -t =ignore -t x=1=case") == CommandResult {
+      exit_code: 1,
+      stdout: """
+        DIFFERENT
+
+        old: 4 records, exited with 0
+        new: 3 records, exited with 0
+
+          3  matched (3 within tolerance)
+          0  changed
+          1  only in old
+          0  only in new
+
+        Only in old: 1 record
+          line 2: 0,ann,yes
+
+        """,
+    }
+  })
+}
+
+test "a rule for the empty name excuses nothing in JSON, and gets the warning" {
+  with_versions(prints_lines([`{"id":1,"n":5}`]), prints_lines([`{"id":1,"n":6}`]), () => {
+    expect run_command("{both} -f jsonl -t =ignore") == CommandResult {
+      exit_code: 1,
+      stdout: """
+        DIFFERENT
+
+        old: 1 record, exited with 0
+        new: 1 record, exited with 0
+
+          0  matched
+          1  changed
+          0  only in old
+          0  only in new
+
+        Warning: no record has the field "".
+
+        Changed records, by kind
+          1 record: n increased
+            old line 1, new line 1
+              n: 5 -> 6
+
+        """,
+    }
+  })
+}
+
+test "a malformed row isn't a good one, even under the header (unparsed)" {
+  with_versions(prints("(unparsed)\n\"\"\"x\"\n"), prints("(unparsed)\n\"x\n"), () => {
+    result = run_command("{both} -f csv {each("", "--any-order", "-t *=case", "-k (unparsed)")}")
+    expect result.exit_code == 1 and result.stdout.starts_with("DIFFERENT\n")
+  })
+}
