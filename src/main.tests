@@ -1125,3 +1125,38 @@ test "a malformed row isn't a good one, even under the header (unparsed)" {
     expect result.exit_code == 1 and result.stdout.starts_with("DIFFERENT\n")
   })
 }
+
+// Pieces of a name that mean something elsewhere in the program.
+table NamePiece | text: Str {
+  equals        | "="
+  letter        | "a"
+  rule          | "case"
+  dot           | "."
+  brackets      | "[]"
+  digit         | "2"
+  unparsed      | "(unparsed)"
+  lone_value    | "(value)"
+}
+
+fn name_of(pieces: [NamePiece]) -> Text { pieces.first_items(3).map(piece => piece.text).join("") }
+
+test "a rule covers the column with its very name, and no other" (
+  column: List<NamePiece>,
+  other: List<NamePiece>?,
+) {
+  (name, ruled) = (name_of(column), name_of(other else column))
+  with_versions(prints("id,{name}\n1,x\n"), prints("id,{name}\n1,X\n"), () => {
+    result = run_command("{both} -f csv -t '{ruled}={each("case", "ignore")}'")
+    expect result.exit_code == Int(ruled != name)
+    expect result.stdout.contains("Warning: no record has the field \"{ruled}\".")
+      == (ruled != name)
+  })
+}
+
+test "a malformed row never matches the good row that has its text, whatever the header" {
+  (name, row) = (each(NamePiece.all).text, each(`"x`, `a"b`, `"a"b`))
+  good_row = "\"{row.replace(`"`, `""`)}\""
+  with_versions(prints("{name}\n{good_row}\n"), prints("{name}\n{row}\n"), () => {
+    expect run_command("{both} -f csv {each("", "--any-order")}").exit_code == 1
+  })
+}
