@@ -71,7 +71,8 @@ None.
   will do. A number of over 5,000 digits, or with an exponent beyond 5,000, is compared as text.
 - `space` ignores whitespace at the ends, and how much there is between words. `exact` cancels the
   earlier rules for its field, and a later absolute or relative limit replaces the earlier one.
-- A field whose name has `=` in it can't have a rule of its own.
+- A malformed row never matches a cell of a column that's named `(unparsed)`, unless that name is
+  ignored. It's a change of type. The rules for that name, and the rule on `*` above, apply to both.
 - A key, or a field below one, may have `case` or `space`, and stays part of the key. Ignoring it or
   giving it a numeric tolerance is refused. A key takes no rule from `*`, or from a name above it.
 - As a key's own value, `1` pairs with `"1"`, and is a change of type. Below a key, types and array

@@ -46,7 +46,7 @@ counts: as in bash, `crash; cleanup` ends normally.
 |-|-|
 | `-f`, `--format` | `lines` (the default, with one field called `line`), `csv`, `tsv` or `jsonl`. JSON fields have names such as `address.city` and `items[].price` |
 | `--no-header` | CSV or TSV output has no header, so its fields are `1`, `2` and so on |
-| `-t`, `--tolerance FIELD=RULE` | `0.01` (absolute), `0.5%` (of the old value), `case`, `space`, `ignore` or `exact`. Repeat it to combine rules. `*` covers the fields that no name covers |
+| `-t`, `--tolerance FIELD=RULE` | `0.01` (absolute), `0.5%` (of the old value), `case`, `space`, `ignore` or `exact`. The rule is what follows the last `=`, so a name may be empty or have `=` in it. Repeat it to combine rules. `*` covers the fields that no name covers |
 | `-k`, `--key FIELD` | Only pair records that agree on this field, and on all that's below it. It can be repeated. Without it, records are paired by how alike they are |
 | `--any-order` | Pair records however far apart they are, as below |
 | `--allow-exit CODE` | Take this exit code, from 0 to 125, to be as good as 0, as below. It can be repeated |

@@ -90,7 +90,7 @@ fn Decoder.read_csv(edit self, step: csv.LineResult) -> Record? {
 // As in any other record, the line ending and a byte-order mark aren't compared.
 fn malformed(line: Int, text: Str) -> Record {
   content = if line == 1 { text.trim_prefix(byte_order_mark) } else { text }
-  value = Value { text: content.trim_suffix("\r") }
+  value = Value { text: content.trim_suffix("\r"), value_type: :malformed }
   Record.new(line, text, [Field { name: unparsed, value }])
 }
 

@@ -30,7 +30,7 @@ data Options {
   any_order: Bool,          // pair records however far apart they are
   key: List<Text>,          // only pair records that agree on this field
   // RULE is 0.01, 0.5%, case, space, ignore or exact; FIELD may be *
-  tolerance: List<(Text, Text)>,
+  tolerance: List<FieldRule>,
   lookahead: Lookahead = 20_000,  // the longest run of added or missing records to see across
   timeout: Timeout?,              // stop a version that's still running after this long
   allow_exit: List<AllowedCode>,  // an exit code as good as 0; both versions must give the same
@@ -50,6 +50,16 @@ Options is cli.Cli {
 
 type Timeout = Duration where it > 0s, "has to be more than 0"
 
+type FieldRule = Text where it.contains("="), "takes FIELD=RULE"
+
+// No rule has an = in it, so a name may have any number, or be empty.
+fn Options.rules(self) -> List<(Text, Text)> {
+  @tolerance.map(given => {
+    (field, some(rule)) = given.cut_last('=') else panic("it has an =")
+    (copy field, copy rule)
+  })
+}
+
 fn trouble(message: Str) -> u8 { io.report(2, "oldnew: {system.unquoted_line(message)}") }
 
 fn compare(options: Options) -> u8 {
@@ -61,23 +71,23 @@ fn compare(options: Options) -> u8 {
       outcome.shows_equivalence()
         and outcome.allowed_codes == options.allow_exit
         and outcome.findings.is_in_order == not options.any_order
-        and outcome.findings.tolerances.are_declared_by(options.tolerance, options.key)
+        and outcome.findings.tolerances.are_declared_by(options.rules(), options.key)
         and outcome.findings.tolerances.naming == options.format.naming()
     }
   }
 
   // If a named field was never seen, nothing that "*" excused leads to exit code 0.
-  claim if result == 0 and any rule in options.tolerance { rule.0 == "*" } {
+  claim if result == 0 and any rule in options.rules() { rule.0 == "*" } {
     any runner.run returned outcome {
       outcome.needs_no_excuse() or every name: Text {
-        if tolerances.is_declared(name, options.tolerance, options.key) {
+        if tolerances.is_declared(name, options.rules(), options.key) {
           outcome.findings.has_seen(name)
         }
       }
     }
   }
 
-  declared = Tolerances.of(options.tolerance, options.key, options.format.naming()) catch e {
+  declared = Tolerances.of(options.rules(), options.key, options.format.naming()) catch e {
     return match e {
       UnknownRule(bad) =>
         trouble("--tolerance {bad.field}={bad.rule}: use 0.01, 0.5%, case, space, ignore or exact")

@@ -173,6 +173,8 @@ test "mistakes on the command line exit with 2" {
     for arguments in [
       "--old was",
       "{both} -t a=-1",
+      "{both} -t ignore",
+      "{both} -t a=case=",
       "{both} --lookahead 0",
       "{both} --timeout 0s",
     ] {

@@ -1,8 +1,14 @@
 // What both versions' outputs are turned into, whatever their format.
 
-// Only JSON has types. In the other formats, every value is text. A record has no field for a full
-// container, since its contents are the fields, but a change may show one.
-pub type ValueType = text | number | boolean | null | empty_container | full_container
+// Only JSON has types. In the other formats, every value is text.
+pub type ValueType =
+  | text
+  | number
+  | boolean
+  | null
+  | empty_container
+  | full_container  // Only a change has one, since a record has its contents as fields.
+  | malformed       // A record that doesn't fit the format, which no column's value can equal.
 
 pub data Value { text: Text, value_type: ValueType = :text }
 

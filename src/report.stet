@@ -240,7 +240,7 @@ fn common_prefix(a: Str, b: Str) -> Size {
 fn value_text(value: Value?, focus: Size) -> Text {
   present = value else return "(absent)"
   shown = excerpt(present.text, focus)
-  if present.value_type is :text { "\"{shown}\"" } else { shown }
+  if present.value_type is :text | :malformed { "\"{shown}\"" } else { shown }
 }
 
 fn quoted(text: Text) -> Text { "\"{escaped(text)}\"" }
