@@ -1162,3 +1162,30 @@ test "a malformed row never matches the good row that has its text, whatever the
     expect run_command("{both} -f csv {each("", "--any-order")}").exit_code == 1
   })
 }
+
+test "a long example is cut around the difference that its rules don't excuse" {
+  (rule, start) = each(("space", "a "), ("case", "A  "))
+  zeros = "0".repeat(120)
+  with_versions(prints("a  {zeros} total=100\n"), prints("{start}{zeros} total=900\n"), () => {
+    expect run_command("{both} -t line={rule}") == CommandResult {
+      exit_code: 1,
+      stdout: """
+        DIFFERENT
+
+        old: 1 record, exited with 0
+        new: 1 record, exited with 0
+
+          0  matched
+          1  changed
+          0  only in old
+          0  only in new
+
+        Changed records, by kind
+          1 record: line replaced
+            old line 1, new line 1
+              line: "...{zeros[..43]} total=100" -> "...{zeros[..43]} total=900"
+
+        """,
+    }
+  })
+}
