@@ -278,3 +278,45 @@ test "each change shows what the two records have at that place" (was: Tree, now
     if expected_kinds.get(change_text(change)) is some(label) { expect change.how().label == label }
   }
 }
+
+// Two spellings that one rule takes for the same, and that may differ in size.
+table Respelling | rule: Str | was: Str     | now: Str {
+  same           | "case"    | "é-"         | "é-"
+  capital        | "case"    | "a"          | "A"
+  sharp          | "case"    | "ß"          | "SS"
+  kelvin         | "case"    | "k"          | "\u{212a}"
+  wider          | "space"   | "b c"        | "b     c"
+  no_break       | "space"   | "b\u{a0}\tc" | "b c"
+}
+
+test "a long value is shown from 50 bytes before the first difference that isn't excused" (
+  drawn: List<Respelling>,
+) {
+  rules: List<Text> = each(["case"], ["space"], ["case", "space"])
+  pieces = drawn.filter(piece => rules.has(piece.rule))
+  (indent, filler) =
+    (if rules.has("space") { " ".repeat(each(0, 200)) } else { "" }, "0".repeat(50))
+  was = "{indent}{pieces.map(piece => piece.was).join("")}{filler}"
+  now = "{pieces.map(piece => piece.now).join("")}{filler}"
+  rest = "z".repeat(49)
+  text = outcome(
+    ["{was}1{rest}z"],
+    ["{now}9{rest}z"],
+    rules.map(rule => "line={rule}").map(rule => rule[..]),
+  ).text(1)
+  lead = (if was.size > 50 { "..." } else { "" }, if now.size > 50 { "..." } else { "" })
+  expect text.contains("line: \"{lead.0}{filler}1{rest}...\" -> \"{lead.1}{filler}9{rest}...\"\n")
+}
+
+test "a rule that excuses nothing in a long value doesn't move the cut" {
+  (was, now) = each(("é", "è"), ("a b", "ab"), ("a", "a b"), ("a b", "a c"))
+  start = "é".repeat(100)
+  (olds, news) = (start + was, start + now)
+  rules = each(["line=case"], ["line=space"])
+  expect outcome([olds], [news], rules).text(1) == outcome([olds], [news]).text(1)
+}
+
+test "a word that was added after a long gap is shown" {
+  text = outcome(["a"], ["a{" ".repeat(200)}word"], ["line=space"]).text(1)
+  expect text.contains("word\"")
+}
