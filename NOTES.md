@@ -99,5 +99,7 @@ None.
 - A version's standard error isn't compared, and the end of it is shown if it ended abnormally.
 - For each part of its kind, such as `v[] increased`, an example shows the first three changes. They
   go by field name and then position. One last line counts all the rest, as in `and 2 more changes`.
+- An example shows 100 bytes of a longer value, from 50 before the first difference that `case` and
+  `space` don't excuse. That place is found in each value by itself.
 - The report spells out invisible characters with a backslash, and doubles a real backslash.
 - SIGINT, SIGTERM and SIGHUP kill both versions, and no report is printed.

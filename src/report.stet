@@ -5,10 +5,12 @@ import unicode
 import unix
 import ./changes { Change }
 import ./findings { Findings }
+import ./focus
 import ./json_fields
 import ./outputs
 import ./records { Record, Value }
 import ./tally { Counts, FieldChange, Tally }
+import ./tolerances { Tolerances }
 import ./verdict { AllowedCode, Ending, Verdict }
 
 // What's known of a version apart from its records. `errors` is the end of its standard error.
@@ -93,7 +95,7 @@ pub fn Outcome.text(self, max_listed: Size) -> Text {
     @guess_text(),
     @exit_codes_text(),
     @header_text(),
-    kinds_text(totals, max_listed),
+    kinds_text(totals, @findings.tolerances, max_listed),
     fields_text(totals, max_listed),
     one_sided_text("old", totals.counts.old_only, totals.old_only_examples),
     one_sided_text("new", totals.counts.new_only, totals.new_only_examples),
@@ -184,7 +186,7 @@ fn Outcome.header_text(self) -> Text {
 
 fn columns_text(run: Run) -> Text { (run.header else return "(none)").map(quoted).join(", ") }
 
-fn kinds_text(totals: Tally, max_listed: Size) -> Text {
+fn kinds_text(totals: Tally, declared: Tolerances, max_listed: Size) -> Text {
   if totals.counts.changed == 0 { return "" }
   var text = "Changed records, by kind\n", unlisted = totals.counts.changed
   for entry in totals.kinds.entry_list()
@@ -194,7 +196,7 @@ fn kinds_text(totals: Tally, max_listed: Size) -> Text {
     text.add("  {entry.value.count.with_noun("record")}: {entry.key.map(change_name).join(", ")}\n")
     for example in entry.value.examples {
       text.add("    old line {example.old_line}, new line {example.new_line}\n")
-      for change in example.shown { text.add("      {change_text(change)}\n") }
+      for change in example.shown { text.add("      {change_text(change, declared)}\n") }
       if example.left_out > 0 {
         text.add("      and {example.left_out.with_noun("more change")}\n")
       }
@@ -225,21 +227,20 @@ fn one_sided_text(name: Str, count: Int, examples: [Record]) -> Text {
 
 fn change_name(part: FieldChange) -> Text { "{excerpt(part.field, 0)} {part.how.label}" }
 
-fn change_text(change: Change) -> Text {
+fn change_text(change: Change, declared: Tolerances) -> Text {
   place = json_fields.place_of(change.field, change.indexes)
-  focus = common_prefix(change.was?.text else "", change.now?.text else "")
-  "{excerpt(place, 0)}: {value_text(change.was, focus)} -> {value_text(change.now, focus)}"
+  (old_at, new_at) = if change.was is some(was) and change.now is some(now) {
+    focus.first_difference(was.text, now.text, declared.for_field(change.field))
+  } else {
+    (0, 0)
+  }
+
+  "{excerpt(place, 0)}: {value_text(change.was, old_at)} -> {value_text(change.now, new_at)}"
 }
 
-fn common_prefix(a: Str, b: Str) -> Size {
-  var size = 0
-  while size < min(a.size, b.size) and a[size] == b[size] { size += 1 }
-  size
-}
-
-fn value_text(value: Value?, focus: Size) -> Text {
+fn value_text(value: Value?, at: Size) -> Text {
   present = value else return "(absent)"
-  shown = excerpt(present.text, focus)
+  shown = excerpt(present.text, at)
   if present.value_type is :text | :malformed { "\"{shown}\"" } else { shown }
 }
 
@@ -247,10 +248,10 @@ fn quoted(text: Text) -> Text { "\"{escaped(text)}\"" }
 
 const max_shown_bytes = 100
 
-// Cuts a long text down to the part around the byte at `focus`.
-fn excerpt(text: Str, focus: Size) -> Text {
+// Cuts a long text down to the part around one of its bytes.
+fn excerpt(text: Str, at: Size) -> Text {
   if text.size <= max_shown_bytes { return escaped(text) }
-  rest = text.last_bytes(text.size - max(focus - max_shown_bytes / 2, 0))
+  rest = text.last_bytes(text.size - max(at - max_shown_bytes / 2, 0))
   part = rest.first_bytes(max_shown_bytes)
   lead = if rest.size < text.size { "..." } else { "" }
   "{lead}{escaped(part)}{if part.size < rest.size { "..." } else { "" }}"

@@ -1,6 +1,5 @@
 import ./comparison { Comparison }
 import ./samples { declared, record }
-import ./tolerances { Tolerances }
 
 const normal = Run { ending: :exited(0) }
 
@@ -134,6 +133,8 @@ test "two different values are never shown alike" {
   }
 }
 
+fn plain_text(change: Change) -> Text { change_text(change, declared([])) }
+
 // Each step down into a JSON value, with the text around what's below it, and how it's shown.
 table Step  | opening: Str | closing: Str | shown: Str {
   item      | "[0, "       | "]"          | "[1]"
@@ -149,7 +150,7 @@ test "an example names the very place that changed" (steps: List<Step>) {
   closing = path.reversed().map(step => step.closing).join("")
   was = Record.new(1, "", try json_fields.fields_of("{opening}1{closing}"))
   now = Record.new(1, "", try json_fields.fields_of("{opening}2{closing}"))
-  expect changes.between(was, now, declared([])).map(change_text)
+  expect changes.between(was, now, declared([])).map(plain_text)
     == [path.map(step => step.shown).join("") + ": 1 -> 2"]
 }
 
@@ -273,9 +274,9 @@ test "each change shows what the two records have at that place" (was: Tree, now
     Record.new(1, "", try json_fields.fields_of(now.json())),
     Tolerances.of([], [], :paths),
   )
-  expect found.map(change_text).sorted() == expected.sorted()
+  expect found.map(plain_text).sorted() == expected.sorted()
   for change in found {
-    if expected_kinds.get(change_text(change)) is some(label) { expect change.how().label == label }
+    if expected_kinds.get(plain_text(change)) is some(label) { expect change.how().label == label }
   }
 }
 
