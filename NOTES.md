@@ -1,7 +1,9 @@
 # Notes
 
 ## Open questions about the spec
-None.
+- Should all that a killed leftover wrote be counted? `yes &` writes gigabytes in its second, which
+  would take minutes to compare. For now, output that the kill cut off is cut earlier, as below. Rule
+  1 is taken to be about the output up to there. Such a run is inconclusive either way.
 
 ## Rules that must always hold
 1. Every output record is counted once: as matched, as changed, or as found on one side only.

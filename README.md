@@ -151,7 +151,7 @@ the background, and finding a crash behind an allowed code is only tested.
 That all of a version's output reaches the comparison isn't proved either. If a process is killed
 while it's still writing, the run is inconclusive, and its counts leave out what was lost.
 
-Telling whether two headers agree is only tested.
+Telling whether two headers agree is only tested, and so is splitting each `FIELD=RULE` in two.
 
 Without `--any-order`:
 
@@ -182,7 +182,8 @@ are the very ones that went in is only tested.
 Either way:
 
 - A version is recorded as having ended normally only if the system reported that code, all of the
-  output was read, and no failure was found behind the code. Keeping track of which version an exit belongs to is only tested.
+  output was read, and no failure was found behind the code. Passing each exit on to the comparison,
+  as that of the right version, is only tested.
 - **Two versions that ended differently are never called equivalent,** and neither are two that
   ended abnormally in the same way. Whether such a run then exits with 1 or with 3 is only tested.
 - **If a named field was never seen, `*` passes no changed record.** With a rule for `*`, and a rule
