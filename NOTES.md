@@ -1,12 +1,8 @@
 # Notes
 
-## Open questions about the spec
-- Should all that a killed leftover wrote be counted? `yes &` writes gigabytes in its second, which
-  would take minutes to compare. For now, output that the kill cut off is cut earlier, as below. Rule
-  1 is taken to be about the output up to there. Such a run is inconclusive either way.
-
 ## Rules that must always hold
-1. Every output record is counted once: as matched, as changed, or as found on one side only.
+1. Every output record is counted once: as matched, as changed, or as found on one side only. Output
+   that a kill cut off needn't all be counted, and such a run is inconclusive.
 2. One missing record doesn't make later matching records count as changed.
 3. The versions are never called equivalent if either one ended abnormally, or if anything differs.
 4. A difference is excused only by the rules of the nearest name that covers its field, or by `*` if
@@ -28,7 +24,7 @@
 
 ## Other rules
 - Order matters, unless `--any-order` is given. A record that moved counts once as only in old and
-  once as only in new.
+  once as only in new, but two records that swapped places can count as changed.
 - `--any-order` with no key refuses a numeric tolerance on any name or on `*`, even for a field that's
   also ignored. One that a later `exact` cancelled doesn't count.
 - With `--any-order`, a record that has no key field gets nothing from a numeric tolerance, and isn't
@@ -40,7 +36,8 @@
   as the reason if the code is allowed, and otherwise gives the code.
 - If an allowed code hid a failure, the version gets the code of the last step that failed, in the
   latest such pipeline. One allowed code can't hide it behind another, as in `{ a | b; } | c`. A
-  pipeline under `set +o pipefail` isn't checked, and one in a sourced file is.
+  pipeline under `set +o pipefail` isn't checked. One in a sourced file is only checked if the
+  command line itself has a `|`.
 - For that, if a nonzero code is allowed, a command line with `|` in it runs behind traps, which use
   descriptor 219. Bash quotes their `eval` in a syntax error on the first line. If a signal kills the
   line's last command, the report gives bash's code for it, such as 137, and not the signal's name.
@@ -50,9 +47,9 @@
   period or so out of step, which adds to both one-sided counts, and can pair a leftover record as
   changed.
 - How a record is spelled isn't compared in CSV, TSV or JSON: quoting, escapes, the order of JSON
-  members, and LF against CR LF. With `lines`, a CR is part of the line. No format minds a missing
-  last line feed, and CSV and JSON skip a byte-order mark. In TSV, one makes the headers differ, but
-  isn't part of the column's name.
+  members, and LF against CR LF. With `lines`, a CR is part of the line. A missing last line feed
+  only matters in CSV that then ends in a bare CR. CSV and JSON skip a byte-order mark. In TSV, one
+  makes the headers differ, but isn't part of the column's name.
 - A blank line is a record. So is one that doesn't fit the format, whose only field is `(unparsed)`.
   That includes JSON that repeats a name, has half a surrogate pair, nests over 100 deep, escapes
   one of the private characters U+10FE00 to U+10FEFF, or has paths that add up to over 1 MiB plus
@@ -92,8 +89,8 @@
   where the pattern ends, however far off that is. If neither side fits there, old has the extra one.
 - If records average over 1 KiB, the lookahead shrinks to about N KiB of them, but not below 32.
   Each field counts for at least 16 bytes, so it also shrinks for tables of over about 50 columns.
-- After a gap longer than the lookahead, records may be paired wrongly. The report warns when it had
-  little to go by.
+- After a gap longer than the lookahead, records may be paired wrongly. The report may warn that it
+  had little to go by, but such a gap doesn't always get that warning.
 - Only the first 10,000 kinds are kept apart, and later ones count among the "other kinds". The list
   by field has the same limit. With `--any-order`, the first are those with the earliest old lines.
 - If a leftover process was still writing when it was killed, as `yes &` is, its version's output is
@@ -103,5 +100,6 @@
   go by field name and then position. One last line counts all the rest, as in `and 2 more changes`.
 - An example shows 100 bytes of a longer value, from 50 before the first difference that `case` and
   `space` don't excuse. That place is found in each value by itself.
-- The report spells out invisible characters with a backslash, and doubles a real backslash.
+- The report spells out most invisible characters with a backslash, and doubles a real backslash.
+  U+FE0F is among those that it doesn't spell out.
 - SIGINT, SIGTERM and SIGHUP kill both versions, and no report is printed.
