@@ -1,4 +1,4 @@
-import ./samples { declared, record }
+import ./samples { Digit, declared, record }
 
 fn shown(was: Str, now: Str, rules: [Str] = []) -> Text {
   between(record(was), record(now), declared(rules))
@@ -34,7 +34,6 @@ test "fields are found by name, and tolerances apply to their own field" {
 }
 
 type Name = a | b | c
-type Digit = Int where 0 <= it <= 2
 
 fn record_of(values: Map<Name, Digit>) -> Record {
   Record.new(1, "", values.map((name, n) => Field {

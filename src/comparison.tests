@@ -1,10 +1,6 @@
 import random
-import ./samples { declared, record }
+import ./samples { Digit, declared, numbered, record }
 import ./tally { Counts }
-
-fn numbered(texts: [Text]) -> List<Record> {
-  List.filled_by(texts.size, at => record(texts[at], at + 1))
-}
 
 fn compare(
   olds: [Text],
@@ -33,7 +29,6 @@ test "records are matched, changed or on one side only" {
   expect counts(["a"], ["A", "b", "c", "d"], lookahead: 1) == Counts { changed: 1, new_only: 3 }
 }
 
-type Digit = Int where 0 <= it <= 2
 type Small = Int where 1 <= it <= 4
 
 // With a tolerance of 1, 0 matches 1 and 1 matches 2, but 0 doesn't match 2.

@@ -1,6 +1,5 @@
 import ./changes
-import ./json_fields
-import ./samples { declared }
+import ./samples { declared, json_record }
 import ./sketch { Sketch }
 
 test "an entry gives back its record" (line: Int, text: Text, fields: List<Field>) {
@@ -32,10 +31,7 @@ const values: List<Text> = [
   `{"a":"x","b":"x"}`,
 ]
 
-fn record_with(value: Str) -> Record {
-  text = "\{\"k\":{value},\"v\":0}"
-  Record.new(1, text, json_fields.fields_of(text) else panic("it's JSON"))
-}
+fn record_with(value: Str) -> Record { json_record("\{\"k\":{value},\"v\":0}") }
 
 test "records have the same essence exactly if they match" {
   rule: (Text, Text) = (each("k", "k[]", "k.a"), each("exact", "case", "space", "ignore"))

@@ -4,6 +4,7 @@ import exec { Script }
 import tasks
 import unix
 import server/scenarios { CommandResult, run_command, start_command }
+import ./samples { Digit }
 
 with scenarios
 
@@ -19,6 +20,32 @@ fn with_versions(was: Script, now: Script, scene: fn()) {
 
 fn prints(text: Str, code: Int = 0) -> Script {
   Script { steps: [:read_to_end, :stdout(text)], code }
+}
+
+fn prints_lines(lines: [Str]) -> Script { prints(lines.map(line => "{line}\n").join("")) }
+
+// A line for each digit.
+fn lines_of(digits: [Digit]) -> Text { digits.map(n => "{n}\n").join("") }
+
+type Pause = Int where 0 <= it <= 3
+
+// Writes the text in small pieces, with these pauses between them.
+fn stutters(text: Str, pauses: [Pause]) -> Script {
+  var script = Script {}, rest = text
+  for pause in pauses {
+    piece = rest.first_bytes(3)
+    script.steps.extend([:stdout(piece), :sleep(1s * pause)])
+    rest = rest[piece.size..]
+  }
+
+  script.steps.extend([:stdout(rest), :read_to_end])
+  script
+}
+
+// Reads one of the four counts from a report.
+fn count_of(label: Str, printed: Str) -> Int {
+  row = printed.lines().first_where(line => line.ends_with("  {label}")) else panic("it's listed")
+  row.trim_suffix(label).trim().to_int() else panic("it has a count")
 }
 
 test "both versions get the input, from a file or from standard input" {
@@ -87,21 +114,6 @@ test "the same output isn't equivalent if a version fails or hangs" {
   })
 }
 
-type Pause = Int where 0 <= it <= 3
-
-// Writes the text in small pieces, with these pauses between them.
-fn stutters(text: Str, pauses: [Pause]) -> Script {
-  var script = Script {}, rest = text
-  for pause in pauses {
-    piece = rest.first_bytes(3)
-    script.steps.extend([:stdout(piece), :sleep(1s * pause)])
-    rest = rest[piece.size..]
-  }
-
-  script.steps.extend([:stdout(rest), :read_to_end])
-  script
-}
-
 test "the report doesn't depend on which version is ahead" (
   old_pauses: List<Pause>,
   new_pauses: List<Pause>,
@@ -113,8 +125,6 @@ test "the report doesn't depend on which version is ahead" (
   })
 }
 
-type Digit = Int where 0 <= it <= 2
-
 // The proofs begin with the records that reach the comparison. This covers their way there.
 test "every record that's printed is counted, and only the same ones give exit code 0" (
   format: Format,
@@ -123,7 +133,7 @@ test "every record that's printed is counted, and only the same ones give exit c
   pauses: List<Pause>,
 ) {
   news = other else olds
-  was = stutters(olds.map(n => "{n}\n").join(""), pauses)
+  was = stutters(lines_of(olds), pauses)
   with_versions(was, stutters(news.map(n => "{n}").join("\n"), pauses.reversed()), () => {
     result = run_command("{both} -f {format.name} --no-header --lookahead 2 in")
     expect result.exit_code == Int(olds != news)
@@ -131,11 +141,6 @@ test "every record that's printed is counted, and only the same ones give exit c
     expect paired + count_of("only in old", result.stdout) == olds.size
     expect paired + count_of("only in new", result.stdout) == news.size
   })
-}
-
-fn count_of(label: Str, printed: Str) -> Int {
-  row = printed.lines().first_where(line => line.ends_with("  {label}")) else panic("it's listed")
-  row.trim_suffix(label).trim().to_int() else panic("it has a count")
 }
 
 test "a JSON tolerance covers its own path, and no change of type" {
@@ -280,8 +285,6 @@ test "a misspelled name doesn't let * excuse a difference in the headers alone" 
     expect run_command("{both} -f csv -t *=ignore -t price=ignore -t typo=exact").exit_code == 0
   })
 }
-
-fn prints_lines(lines: [Str]) -> Script { prints(lines.map(line => "{line}\n").join("")) }
 
 test "a rule for a JSON array covers its items" {
   was = prints_lines([`{"id":1,"tags":[],"at":"x"}`, `{"id":2,"tags":["a"],"at":"x"}`])
@@ -800,7 +803,7 @@ test "in any order, every format counts each record once, and timing changes not
   pauses: List<Pause>,
 ) {
   news = other else olds.reversed()
-  (was, now) = (olds.map(n => "{n}\n").join(""), news.map(n => "{n}\n").join(""))
+  (was, now) = (lines_of(olds), lines_of(news))
   with_versions(stutters(was, pauses), stutters(now, pauses.reversed()), () => {
     options = "-f {format.name} --no-header --any-order in"
     result = run_command("{both} {options} --lookahead 1")
@@ -1010,7 +1013,7 @@ test "allowed codes decide the verdict, and change no count, kind or example" (
   codes: [Digit; 2],
   allowed: List<Digit>,
 ) {
-  (was, now) = (olds.map(n => "{n}\n").join(""), (other else olds).map(n => "{n}\n").join(""))
+  (was, now) = (lines_of(olds), lines_of(other else olds))
   with_versions(prints(was, codes[0]), prints(now, codes[1]), () => {
     options = "-f {format.name} {if is_any_order { "--any-order" } else { "" }}"
     result = run_command("{both} {options} {allowed.map(code => "--allow-exit {code}").join(" ")}")

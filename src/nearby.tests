@@ -1,4 +1,4 @@
-import ./samples { declared, record }
+import ./samples { Digit, declared, record }
 
 const exactly = declared([])
 
@@ -22,8 +22,6 @@ test "it keeps its place through a long run in which every record changed" {
   news = sketches(kept.map(n => "id={n};state=new"))
   expect pairs_of(olds, news) == List.filled_by(kept.size, at => (kept[at], at))
 }
-
-type Digit = Int where 0 <= it <= 2
 
 // Tries every alignment.
 fn best_gain(olds: [Sketch], news: [Sketch]) -> Int {

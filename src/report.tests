@@ -1,18 +1,24 @@
 import ./comparison { Comparison }
-import ./samples { declared, record }
+import ./samples { declared, json_record, numbered }
 
 const normal = Run { ending: :exited(0) }
 
-fn outcome(olds: [Str], news: [Str], rules: [Str] = []) -> Outcome {
+fn outcome_of(take olds: List<Record>, take news: List<Record>, rules: [Str] = []) -> Outcome {
   var compared = Comparison(declared(rules), 100, 1)
-  compared.add(:old_version, List.filled_by(olds.size, at => record(olds[at], at + 1)), true)
-  compared.add(:new_version, List.filled_by(news.size, at => record(news[at], at + 1)), true)
+  compared.add(:old_version, olds, true)
+  compared.add(:new_version, news, true)
   Outcome { old_run: normal, new_run: normal, findings: Findings.of(compared) }
 }
 
+fn outcome(olds: [Text], news: [Text], rules: [Str] = []) -> Outcome {
+  outcome_of(numbered(olds), numbered(news), rules)
+}
+
 test "the commonest kinds come first, and the rest are summed up" {
-  olds = ["id=1;n=a;p=1", "id=2;n=b;p=1", "id=3;n=c;p=1", "id=4;n=d;p=1", "id=5;p=1", "id=6;n=f"]
-  news = ["id=1;n=A;p=3", "id=2;n=B;p=1", "id=3;n=C;p=1", "id=4;p=1", "id=5;p=2"]
+  olds: List<Text> = [
+    "id=1;n=a;p=1", "id=2;n=b;p=1", "id=3;n=c;p=1", "id=4;n=d;p=1", "id=5;p=1", "id=6;n=f",
+  ]
+  news: List<Text> = ["id=1;n=A;p=3", "id=2;n=B;p=1", "id=3;n=C;p=1", "id=4;p=1", "id=5;p=2"]
   expect outcome(olds, news, ["p=1"]).text(2) == """
     DIFFERENT
 
@@ -148,8 +154,8 @@ test "an example names the very place that changed" (steps: List<Step>) {
   path = [Step.item] + steps.first_items(8)
   opening = path.map(step => step.opening).join("")
   closing = path.reversed().map(step => step.closing).join("")
-  was = Record.new(1, "", try json_fields.fields_of("{opening}1{closing}"))
-  now = Record.new(1, "", try json_fields.fields_of("{opening}2{closing}"))
+  was = json_record("{opening}1{closing}")
+  now = json_record("{opening}2{closing}")
   expect changes.between(was, now, declared([])).map(plain_text)
     == [path.map(step => step.shown).join("") + ": 1 -> 2"]
 }
@@ -163,11 +169,7 @@ table Edit | text: Str {
 
 fn arrays_record(lists: [List<Edit>], value: fn(Edit) -> Text) -> Record {
   members = List.filled_by(lists.size, at => "\"v{at}\":[{lists[at].map(value).join(",")}]")
-  Record.new(
-    1,
-    "",
-    json_fields.fields_of("\{\"id\":1,{members.join(",")}}") else panic("it's JSON"),
-  )
+  json_record("\{\"id\":1,{members.join(",")}}")
 }
 
 test "an example shows three changes of each part, in order, and counts all the rest" (
@@ -187,10 +189,8 @@ test "an example shows three changes of each part, in order, and counts all the 
 
   if left_out == 1 { expected.push("and 1 more change") }
   if left_out > 1 { expected.push("and {left_out.with_commas()} more changes") }
-  var compared = Comparison(declared([]), 100, 1)
-  compared.add(:old_version, [arrays_record(lists, _ => "5")], true)
-  compared.add(:new_version, [arrays_record(lists, made => made.text)], true)
-  text = Outcome { old_run: normal, new_run: normal, findings: Findings.of(compared) }.text(1)
+  (was, now) = (arrays_record(lists, _ => "5"), arrays_record(lists, made => made.text))
+  text = outcome_of([was], [now]).text(1)
   expect text.lines().filter_map(line => line.strip_prefix("      ")).join("\n")
     == expected.join("\n")
 }
@@ -269,11 +269,8 @@ test "each change shows what the two records have at that place" (was: Tree, now
     }
   }
 
-  found = changes.between(
-    Record.new(1, "", try json_fields.fields_of(was.json())),
-    Record.new(1, "", try json_fields.fields_of(now.json())),
-    Tolerances.of([], [], :paths),
-  )
+  found =
+    changes.between(json_record(was.json()), json_record(now.json()), Tolerances.of([], [], :paths))
   expect found.map(plain_text).sorted() == expected.sorted()
   for change in found {
     if expected_kinds.get(plain_text(change)) is some(label) { expect change.how().label == label }
