@@ -1,4 +1,5 @@
 import ./records { Field, Value }
+import ./samples { numbered }
 
 type Bulk = small | medium | large
 type Batch = Int where 1 <= it <= 40
@@ -39,6 +40,12 @@ test "a window is the same however early it's given" (runs: List<(Bulk, Batch)>,
       queue.end()
     }
   }
+}
+
+test "a window holds fewer records if they're large" {
+  var queue = Backlog()
+  queue.add(numbered(List.filled(150, "x".repeat(2048))))
+  expect queue.window(100)?.records.size == 100
 }
 
 fn row_of(columns: Size, name_size: Size) -> Record {

@@ -22,6 +22,12 @@ fn without(texts: [Text], from: Int, count: Int = 1) -> List<Text> {
   texts[..from] + texts[from + count..]
 }
 
+fn expect_one_missing(all: [Text], gap: Int, lookahead: Lookahead) {
+  rest = without(all, gap)
+  expect counts(all, rest, lookahead: lookahead) == Counts { matched: rest.size, old_only: 1 }
+  expect counts(rest, all, lookahead: lookahead) == Counts { matched: rest.size, new_only: 1 }
+}
+
 test "records are matched, changed or on one side only" {
   expect counts(["a", "b", "c", "d", "e"], ["b", "C", "d", "e", "f"])
     == Counts { matched: 3, changed: 1, old_only: 1, new_only: 1 }
@@ -51,12 +57,6 @@ test "one missing record is the only difference, whatever the data" (
 test "one missing record is the only difference, wherever it falls in a window" {
   all = List.filled_by(20, n => "{n / 3}")
   expect_one_missing(all, each(0..20), each(1, 2, 5))
-}
-
-fn expect_one_missing(all: [Text], gap: Int, lookahead: Lookahead) {
-  rest = without(all, gap)
-  expect counts(all, rest, lookahead: lookahead) == Counts { matched: rest.size, old_only: 1 }
-  expect counts(rest, all, lookahead: lookahead) == Counts { matched: rest.size, new_only: 1 }
 }
 
 test "one missing record is the only difference, in every short output of two values" {
@@ -167,12 +167,6 @@ test "records are counted as they arrive, and a version that's ahead is held bac
   comparison.add(:new_version, numbered(["a", "b"]), false)
   expect comparison.tally.counts == Counts { matched: 2 }
   expect comparison.needs(:new_version) and not comparison.needs(:old_version)
-}
-
-test "a window holds fewer records if they're large" {
-  var queue = Backlog()
-  queue.add(numbered(List.filled(150, "x".repeat(2048))))
-  expect queue.window(100)?.records.size == 100
 }
 
 type Data = distinct_rows | few_values | two_values | noisy_numbers

@@ -25,6 +25,13 @@ fn shown(format: Format, output: [u8], has_header: Bool = true) -> List<Text> {
   })
 }
 
+fn is_same(format: Format, was: [u8], now: [u8]) -> Bool {
+  decode(format, [was], false).map(record => record.fields)
+    == decode(format, [now], false).map(record => record.fields)
+}
+
+fn Record.has_field(self, name: Str) -> Bool { @fields.any(field => field.name == name) }
+
 test "each line is a record, even a blank or an unfinished one" {
   expect shown(:lines, "a\n\nb\r\nc") == ["1: line=a", "2: line=", "3: line=b\r", "4: line=c"]
   expect shown(:lines, "") == []
@@ -55,11 +62,6 @@ test "a line that isn't JSON is still a record" {
 test "bytes that aren't UTF-8 stay distinct" {
   found = decode(each(Format.all), [[0xe9, '\n', 0xe8, '\n']], has_header: false)
   expect found.size == 2 and found[0].fields != found[1].fields
-}
-
-fn is_same(format: Format, was: [u8], now: [u8]) -> Bool {
-  decode(format, [was], false).map(record => record.fields)
-    == decode(format, [now], false).map(record => record.fields)
 }
 
 test "a byte that isn't UTF-8 differs from the character that stands for it" {
@@ -163,5 +165,3 @@ test "line endings and a byte-order mark make no difference to any record" (rows
   mark = if format is :tsv { "" } else { each("", "\u{feff}") }
   expect is_same(format, mark + lines.join("\r\n"), lines.join("\n"))
 }
-
-fn Record.has_field(self, name: Str) -> Bool { @fields.any(field => field.name == name) }
