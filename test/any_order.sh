@@ -1,30 +1,25 @@
 #!/bin/sh
 # Runs the built program, $PROGRAM, with --any-order on more rows than it keeps in memory.
-set -eu
+. "$(dirname "$0")/common.sh"
 
 rows=${ROWS:-300000}
 max_kilobytes=150000  # Holding all of 300,000 rows would take more than this.
 
-fail() { echo "$1"; cat out; exit 1; }
-
-expect_text() { grep -qF -- "$1" out || fail "expected '$1'"; }
-
 expect_count() { tr -d , < out | grep -q -- " $1\$" || fail "expected '$1'"; }
 
-# Takes the exit code to expect, the two commands and any options.
-compare() {
-  expected_code=$1 old=$2 new=$3
-  shift 3
-  code=0
-  "$PROGRAM" --any-order -f csv --old "$old" --new "$new" "$@" /dev/null > out 2>&1 &
+# Like `compare`, but on CSV in any order, and with a limit on memory.
+compare_rows() {
+  expected_code=$1
+  shift
+  start "$@" --any-order -f csv /dev/null
   peak=0
-  while now=$(awk '/^VmHWM/ { print $2 }' "/proc/$!/status" 2> /dev/null) && [ -n "$now" ]; do
+  while now=$(awk '/^VmHWM/ { print $2 }' "/proc/$pid/status" 2> /dev/null) && [ -n "$now" ]; do
     peak=$now
     sleep 0.1
   done
-  wait $! || code=$?
-  [ "$code" = "$expected_code" ] || fail "$*: expected exit code $expected_code, but got $code"
-  [ "$peak" -lt "$max_kilobytes" ] || fail "$*: it took $peak kB"
+  finish
+  expect_code "$expected_code"
+  [ "$peak" -lt "$max_kilobytes" ] || fail "$latest: it took $peak kB"
 }
 
 cat > rows.awk <<'END'
@@ -43,42 +38,41 @@ changed="$reversed -v cents=1"
 mkdir spools
 export TMPDIR="$PWD/spools"
 
-compare 0 "$forward" "$reversed"
+compare_rows 0 "$forward" "$reversed"
 expect_count "$rows  matched"
 
-compare 1 "$forward" "$changed" -k id
+compare_rows 1 "$forward" "$changed" -k id
 expect_count "$rows records: price increased"
 expect_text "old line 2, new line $((rows + 1))"
 expect_text "old line 4, new line $((rows - 1))"
 
 # Every row has the same key.
-compare 1 "$forward" "$changed" -k country
+compare_rows 1 "$forward" "$changed" -k country
 expect_count "$((2 * rows)) records couldn't be paired since their key repeats."
 expect_text 'line 4: 3,ann'
 expect_text "line 4: $((rows - 2)),ann"
 
 # The rows are all the very same, and then all alike but for what's ignored.
 same='awk "BEGIN { while (n++ < ARGV[1]) print \"a,b,c,d,e,f,g\" }"'
-compare 1 "$same $((rows + 2))" "$same $((rows + 1))"
+compare_rows 1 "$same $((rows + 2))" "$same $((rows + 1))"
 expect_count "$rows  matched"
 expect_text "line $((rows + 2)): a,b"
-compare 1 "$forward -v rows=$((rows + 1))" "$changed" -t '*=ignore'
+compare_rows 1 "$forward -v rows=$((rows + 1))" "$changed" -t '*=ignore'
 expect_count "$rows  matched ($rows within tolerance)"
 expect_text "line $((rows + 2)): $((rows + 1)),ann"
 
-(TMPDIR="$PWD/missing"; compare 2 "$forward" "$reversed")
-expect_text "can't use a temporary file"
+(TMPDIR="$PWD/missing"; compare_rows 2 "$forward" "$reversed")
+expect_error "can't use a temporary file"
 
 # The pairing only begins when both versions have ended, and a signal still stops it.
-"$PROGRAM" --any-order -f csv -k id --old "echo \$\$ > old.pid; $forward" \
-  --new "echo \$\$ > new.pid; $changed" /dev/null > out 2> err &
+start "echo \$\$ > old.pid; $forward" "echo \$\$ > new.pid; $changed" \
+  --any-order -f csv -k id /dev/null
 for version in old new; do
   until [ -s $version.pid ] && [ ! -e "/proc/$(cat $version.pid)" ]; do sleep 0.01; done
 done
 sleep 0.1
-kill $!
-code=0
-wait $! 2> /dev/null || code=$?
+kill "$pid"
+finish
 [ "$code" = 143 ] && [ ! -s out ] || fail "it ended with $code after SIGTERM"
 [ "$(cat err)" = 'oldnew: interrupted' ] || fail "after SIGTERM it said: $(cat err)"
 

@@ -1,6 +1,6 @@
 #!/bin/sh
 # Runs the built program, $PROGRAM, on half a million rows with differences that were planted.
-set -eu
+. "$(dirname "$0")/common.sh"
 
 awk 'BEGIN {
   print "id,name,country,price" > "old.csv"
@@ -15,12 +15,10 @@ awk 'BEGIN {
   }
 }'
 
-code=0
-"$PROGRAM" --old 'cat old.csv' --new 'cat new.csv' -f csv -t price=0.01 /dev/null > out || code=$?
-[ "$code" = 1 ]
+compare 1 'cat old.csv' 'cat new.csv' -f csv -t price=0.01 /dev/null
 for expected in '436,015  matched' '48,500  changed' '15,485  only in old' ' 97  only in new' \
   '48,500 records: name changed case'; do
-  grep -qF -- "$expected" out || { echo "expected '$expected' in: $(cat out)"; exit 1; }
+  expect_text "$expected"
 done
 
 # Two values alternate for longer than any window, and one version lacks the first line.
@@ -28,37 +26,30 @@ done
 off' | head -n 500000; echo end; } > lines
 
 expect_one_extra() {
-  code=0
-  "$PROGRAM" --old "$2" --new "$3" lines > out || code=$?
-  [ "$code" = 1 ]
+  compare 1 "$2" "$3" lines
   for expected in '500,000  matched' "Only in $1: 1 record" 'line 1: on'; do
-    grep -qF -- "$expected" out || { echo "expected '$expected' in: $(cat out)"; exit 1; }
+    expect_text "$expected"
   done
 }
 
 expect_one_extra old cat 'sed 1d'
 expect_one_extra new 'sed 1d' cat
 
-# The new version forgot its line feeds. This takes about a second.
+# Each of the rest takes about a second.
+time_limit=30
+
+# The new version forgot its line feeds.
 seq -f 'word%.0f' 400000 > words
-code=0
-timeout -s KILL 30 "$PROGRAM" --old cat --new 'tr "\n" " "' --lookahead 200000 words > out \
-  || code=$?
-[ "$code" = 1 ] || { echo "one long line against many short ones ended with $code"; exit 1; }
-grep -qF '399,999  only in old' out
+compare 1 cat 'tr "\n" " "' --lookahead 200000 words
+expect_text '399,999  only in old'
 
 # Every item of a long array changed, and the report stays short.
-code=0
-"$PROGRAM" --old 'echo "[$(seq -s, 0 99999)]"' --new 'echo "[$(seq -s, 100000)]"' -f jsonl \
-  /dev/null > out || code=$?
-[ "$code" = 1 ]
-[ "$(wc -c < out)" -lt 1000 ] || { echo "one array gave $(wc -c < out) bytes of report"; exit 1; }
-grep -qxF '      and 99,997 more changes' out
+compare 1 'echo "[$(seq -s, 0 99999)]"' 'echo "[$(seq -s, 100000)]"' -f jsonl /dev/null
+[ "$(wc -c < out)" -lt 1000 ] || fail "one array gave $(wc -c < out) bytes of report"
+expect_line '      and 99,997 more changes'
 
-# Every item of a long array was emptied, and each had a member of its own. This takes a second.
-code=0
-timeout -s KILL 30 "$PROGRAM" -f jsonl --kinds 0 -k id /dev/null \
-  --old 'echo "{\"id\":1,\"v\":[$(seq -s, -f "{\"m%.0f\":1}" 100000)]}"' \
-  --new 'echo "{\"id\":1,\"v\":[$(yes {} | head -n 100000 | paste -sd,)]}"' > out || code=$?
-[ "$code" = 1 ] || { echo "a long array of emptied objects ended with $code"; exit 1; }
-grep -qF '1  changed' out
+# Every item of a long array was emptied, and each had a member of its own.
+compare 1 'echo "{\"id\":1,\"v\":[$(seq -s, -f "{\"m%.0f\":1}" 100000)]}"' \
+  'echo "{\"id\":1,\"v\":[$(yes {} | head -n 100000 | paste -sd,)]}"' \
+  -f jsonl --kinds 0 -k id /dev/null
+expect_text '1  changed'

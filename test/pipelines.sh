@@ -1,33 +1,54 @@
 #!/bin/bash
 # Checks that the built program, $PROGRAM, doesn't let an allowed code hide a crash in a pipeline.
-set -eu
+. "$(dirname "$0")/common.sh"
 
 printf '#!/bin/sh\ncat; exit 9\n' > bad
 printf '#!/bin/sh\ncat; exit 4\n' > clean
 chmod +x bad clean
 printf 'b\na\n' > in
+seq 100000 > numbers
+allowed=(--allow-exit 1 --allow-exit 4)
 
-fail() { echo "$1"; cat out err; exit 1; }
+# With no code allowed, a failure in any step is the version's.
+compare 3 '(cat; exit 7) | cat' cat numbers
+expect_text 'exited with 7'
 
-# Takes the two commands, and allows 1 and 4.
-compare() {
-  code=0
-  "$PROGRAM" --allow-exit 1 --allow-exit 4 --old "$1" --new "$2" in > out 2> err || code=$?
+# Takes the exit code to expect, how the command has to end, and a command to run as both versions.
+expect_ending() {
+  compare "$1" "$3" "$3" "${allowed[@]}" numbers
+  expect_line "old: .*, $2"
 }
+
+# An allowed code doesn't hide the failure of an earlier step in its pipeline.
+expect_ending 3 'exited with 7' '(exit 7) | grep ERROR'
+expect_ending 3 'exited with 7' '(exit 7) | (exit 4) | grep ERROR | cat && echo done # a comment'
+expect_ending 3 'exited with 7' 'set -eux; (exit 7) | grep ERROR'
+expect_ending 3 'exited with 137' 'sh -c "kill -KILL \$\$" | grep ERROR'
+expect_ending 3 'exited with 127' 'mistyped | grep ERROR'
+expect_text 'mistyped'
+
+# Any other pipeline keeps the ending that bash gives it.
+expect_ending 0 'exited with 0' 'cat | cat'
+expect_ending 0 'exited with 4' '(cat; exit 4) | cat'
+expect_ending 0 'exited with 1' '(cat; exit 4) | grep ERROR'
+expect_ending 0 'exited with 4' '(exit 7) | cat; exit 4'
+expect_ending 0 'exited with 0' '! (exit 7) | grep ERROR'
+expect_ending 0 'exited with 1' 'set +o pipefail; (exit 7) | grep ERROR'
+expect_ending 3 'exited with 5' '(exit 7) | (exit 5)'
+expect_ending 3 'was killed by SIGTERM' 'cat | grep ERROR; kill $$'
 
 # Takes the two commands, and the code to expect for each.
-expect_report() {
-  compare "$1" "$2"
-  local headline='INCONCLUSIVE: a version ended abnormally' expected_code=3
-  if [ "$4" = 4 ]; then headline=EQUIVALENT expected_code=0; fi
+expect_codes() {
+  local headline='INCONCLUSIVE: a version ended abnormally' exit_code=3
+  if [ "$4" = 4 ]; then headline=EQUIVALENT exit_code=0; fi
+  compare "$exit_code" "$1" "$2" "${allowed[@]}" in
   printf '%s\n' "$headline" '' "old: 2 records, exited with $3" "new: 2 records, exited with $4" '' \
-    '  2  matched' '  0  changed' '  0  only in old' '  0  only in new' > expected
-  [ "$code" = "$expected_code" ] && cmp -s expected out || fail "$2: expected codes $3 and $4"
+    '  2  matched' '  0  changed' '  0  only in old' '  0  only in new' | expect_report
 }
 
-expect_report './clean | sort' '{ ./bad | ./clean; } | sort' 4 9
-expect_report 'f() { ./bad | ./clean; }; f' './bad | ./clean; rc=$?; rm -f scratch; exit $rc' 9 9
-expect_report '(cat | ./clean) | sort' "{ awk '{ print }' | ./clean; } | sort" 4 4
+expect_codes './clean | sort' '{ ./bad | ./clean; } | sort' 4 9
+expect_codes 'f() { ./bad | ./clean; }; f' './bad | ./clean; rc=$?; rm -f scratch; exit $rc' 9 9
+expect_codes '(cat | ./clean) | sort' "{ awk '{ print }' | ./clean; } | sort" 4 4
 
 # The rest tries a pipeline in each of these places, and in each of them inside each other. A place
 # has @ where the pipeline goes, or % where it goes in quotes.
@@ -68,13 +89,13 @@ is_refused() { [ "$code" = 2 ] && [ ! -s out ] && grep -q -- --allow-exit err; }
 check() {
   local healthy=${1//FIRST/cat} crashing=${1//FIRST/./bad} may_refuse=$2 ending=0
   bash -o pipefail -c "$healthy" < in > printed 2> /dev/null || ending=$?
-  compare "cat printed; exit $ending" "$healthy"
+  run "cat printed; exit $ending" "$healthy" "${allowed[@]}" in
   [ "$code" = 0 ] || { $may_refuse && is_refused; } || fail "$healthy: it didn't end as in bash"
 
   # Where bash drops the pipeline's code, there's nothing to hide. It gives 1 in place of any code
   # if `set -e` ends an eval that's a step.
   if [[ $ending == 0 || ( $ending == 1 && $1 != *grep* ) ]]; then return; fi
-  compare "cat printed; exit $ending" "$crashing"
+  run "cat printed; exit $ending" "$crashing" "${allowed[@]}" in
   if $may_refuse && is_refused; then return; fi
   [ "$code" = 3 ] && grep -qx 'new: .*, exited with 9' out || fail "$crashing: the crash was hidden"
   grep -q ' 0  changed' out && ! grep -q '^Only in' out || fail "$crashing: the records changed"
