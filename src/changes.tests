@@ -1,3 +1,4 @@
+import ./records { ValueType }
 import ./samples { Digit, declared, record }
 
 fn shown(was: Str, now: Str, rules: [Str] = []) -> Text {
@@ -25,6 +26,26 @@ test "each way of changing has its name" {
 test "a number that becomes a string changed type" {
   was = Value { text: "1", value_type: :number }
   expect Change { field: "x", indexes: [], was, now: Value { text: "1" } }.how() == :retyped
+}
+
+// A value of each sort that JSON has, with how it changes into each of them, in this order.
+const json_changes: List<(Text, ValueType, Text)> = [
+  ("null", :null, "- retyped filled filled filled"),
+  ("", :text, "retyped - filled filled filled"),
+  ("[]", :empty_container, "emptied emptied - filled retyped"),
+  ("[...]", :full_container, "emptied emptied emptied - retyped"),
+  ("0", :number, "emptied emptied retyped retyped -"),
+]
+
+test "a JSON value is emptied, filled in or retyped, according to what it was and what it is" {
+  (old_text, old_type, expected) = each(json_changes)
+  was = Value { text: old_text, value_type: old_type }
+  found = json_changes.map(((text, value_type, _)) => {
+    now = Value { text, value_type }
+    if was == now { "-" } else { Change { field: "x", indexes: [], was, now }.how().name }
+  })
+
+  expect found.join(" ") == expected
 }
 
 test "fields are found by name, and tolerances apply to their own field" {

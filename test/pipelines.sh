@@ -127,3 +127,5 @@ for undoing in 'trap : DEBUG' "trap ': a' err" 'trap - RETURN' 'trap - EXIT' 'se
   check "$undoing; f() { FIRST | ./clean && :; }; f | cat" true
   is_refused || fail "$undoing wasn't refused"
 done
+run 'grep x' 'trap : ERR; cat | grep x' --allow-exit 1 < in
+is_refused || fail "a line with its own ERR trap wasn't refused"

@@ -27,6 +27,63 @@ test "tolerances decide between exit codes 0 and 1" {
   })
 }
 
+test "a relative tolerance includes its edge" {
+  was = prints("id\tprice\n1\t200\n2\t200\n")
+  with_versions(was, prints("id\tprice\n1\t201\n2\t201.01\n"), () => {
+    expect run_command("{both} -f tsv -k id -t price=0.5%") == CommandResult {
+      exit_code: 1,
+      stdout: """
+        DIFFERENT
+
+        old: 2 records, exited with 0
+        new: 2 records, exited with 0
+
+          1  matched (1 within tolerance)
+          1  changed
+          0  only in old
+          0  only in new
+
+        Changed records, by kind
+          1 record: price increased
+            old line 3, new line 3
+              price: "200" -> "201.01"
+
+        """,
+    }
+  })
+}
+
+test "--kinds and --examples shorten the report" {
+  was = prints("id,name,n\n1,ann,5\n2,bo,5\n3,cy,5\n")
+  with_versions(was, prints("id,name,n\n1,Ann,6\n2,Bo,5\n3,Cy,5\n"), () => {
+    expect run_command("{both} -f csv -k id --kinds 1 --examples 1") == CommandResult {
+      exit_code: 1,
+      stdout: """
+        DIFFERENT
+
+        old: 3 records, exited with 0
+        new: 3 records, exited with 0
+
+          0  matched
+          3  changed
+          0  only in old
+          0  only in new
+
+        Changed records, by kind
+          2 records: name changed case
+            old line 3, new line 3
+              name: "bo" -> "Bo"
+          1 record of other kinds
+
+        Changed records, by field
+          3  name changed case
+          and others
+
+        """,
+    }
+  })
+}
+
 test "a key keeps two similar records from being paired" {
   with_versions(prints("a,b,c\n1,X,0\n1,y,0\n"), prints("a,b,c\n1,x,0\n2,y,0\n"), () => {
     expect run_command("{both} -f csv").stdout.contains("0  matched\n  2  changed\n")
@@ -93,6 +150,30 @@ test "leaving out a row with an unclosed quote is the only difference" {
   with_versions(prints("a,b\n1,x\n2,\"y\n{rest}"), prints("a,b\n1,x\n{rest}"), () => {
     expect run_command("{both} -f csv").stdout
       .contains("  3  matched\n  0  changed\n  1  only in old\n  0  only in new\n")
+  })
+}
+
+test "a malformed row on one side is shown as it was written" {
+  was = prints("a,b\n1,x\n2,\"y\n3,z\n4,w\n")
+  with_versions(was, prints("a,b\n1,x\n3,z\n4,w\n"), () => {
+    expect run_command("{both} -f csv") == CommandResult {
+      exit_code: 1,
+      stdout: """
+        DIFFERENT
+
+        old: 4 records, exited with 0
+        new: 3 records, exited with 0
+
+          3  matched
+          0  changed
+          1  only in old
+          0  only in new
+
+        Only in old: 1 record
+          line 3: 2,"y
+
+        """,
+    }
   })
 }
 

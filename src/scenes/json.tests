@@ -329,3 +329,34 @@ test "an array or object with contents in just one version was emptied, filled i
     }
   })
 }
+
+test "a whole line can be emptied" {
+  was = prints("[7]\n")
+  with_versions(was, prints("[]\n"), () => {
+    expect run_command("{both} -f jsonl") == CommandResult {
+      exit_code: 1,
+      stdout: """
+        DIFFERENT
+
+        old: 1 record, exited with 0
+        new: 1 record, exited with 0
+
+          0  matched
+          1  changed
+          0  only in old
+          0  only in new
+
+        Changed records, by kind
+          1 record: (value) emptied, [] removed
+            old line 1, new line 1
+              (value): [...] -> []
+              [0]: 7 -> (absent)
+
+        Changed records, by field
+          1  (value) emptied
+          1  [] removed
+
+        """,
+    }
+  })
+}

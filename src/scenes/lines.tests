@@ -82,3 +82,29 @@ test "a long example is cut around the difference that its rules don't excuse" {
     }
   })
 }
+
+test "a CR is part of its line, and a missing last line feed isn't a difference" {
+  was = prints("first\na b\nlast\n")
+  with_versions(was, prints("first\na\u{a0}b\r\nlast"), () => {
+    expect run_command(both) == CommandResult {
+      exit_code: 1,
+      stdout: """
+        DIFFERENT
+
+        old: 3 records, exited with 0
+        new: 3 records, exited with 0
+
+          2  matched
+          1  changed
+          0  only in old
+          0  only in new
+
+        Changed records, by kind
+          1 record: line changed spacing
+            old line 2, new line 2
+              line: "a b" -> "a\\u\{a0}b\\r"
+
+        """,
+    }
+  })
+}
