@@ -3,8 +3,8 @@ import ./anchors
 import ./changes
 import ./nearby { Pair }
 import ./records { Record }
+import ./side { Side }
 import ./sketch { Sketch }
-import ./tally { Side }
 import ./tolerances { Tolerances }
 
 // The records of one output that are in sight. `is_last` means that no more follow them.

@@ -6,7 +6,8 @@ import ./backlog { Backlog, Lookahead }
 import ./changes
 import ./outputs { Likeness, Totals, totals_of }
 import ./records { Record }
-import ./tally { Counts, Side, Tally }
+import ./side { Side }
+import ./tally { Counts, Tally }
 import ./tolerances { Tolerances }
 
 // One version has an extra record, but all that follows has matched whichever one it is. The tie is

@@ -3,7 +3,8 @@ import ./changes
 import ./comparison { Comparison }
 import ./outputs { totals_of }
 import ./records { Record }
-import ./tally { Counts, Side, Tally }
+import ./side { Side }
+import ./tally { Counts, Tally }
 import ./tolerances { Tolerances }
 
 pub type Findings {

@@ -2,9 +2,9 @@
 // compares it.
 import io
 import tasks
+import ./endings { Ending }
 import ./pipeline { Unchecked }
-import ./tally { Side }
-import ./verdict { Ending }
+import ./side { Side }
 
 pub locked port Handoff = Slots { has_room, put, next, ask, demand, give_up, has_given_up }
 

@@ -2,8 +2,8 @@
 // and are put back in the order of their lines, since that decides the examples and breaks ties.
 import ./entry { Entry }
 import ./findings { Findings }
+import ./side { Side }
 import ./sorter { Sorter }
-import ./tally { Side }
 
 // One version's records. Of the `count` with the current key, only the first is held in memory.
 type Pile { count: Int = 0, held: Entry? = none, one_sided: Sorter<(Int, Entry)> }

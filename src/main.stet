@@ -9,6 +9,7 @@ import system
 import ./backlog { Lookahead }
 import ./comparison { Comparison }
 import ./decoder { Format, Layout }
+import ./exit_codes { AllowedCode }
 import ./handoff { Handoff, Slots, Trouble }
 import ./pairing { Pairing }
 import ./pool { Pool }
@@ -16,7 +17,6 @@ import ./report { Outcome }
 import ./runner
 import ./supervisor { Commands, Job, Threads }
 import ./tolerances { InexactKey, Tolerances, UnknownRule }
-import ./verdict { AllowedCode }
 
 // Feeds the same input to two versions of a command, and reports how their outputs differ. Exits
 // with 0 if they're equivalent, 1 if they differ, 2 if they couldn't be compared or * may have

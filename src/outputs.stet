@@ -1,7 +1,8 @@
 // What the counts mean, in terms of the two whole outputs. Only claims use this module.
 import ./changes { matches }
 import ./records { Record }
-import ./tally { Counts, Side }
+import ./side { Side }
+import ./tally { Counts }
 import ./tolerances { Tolerances }
 
 // `Counts`, with numbers that can't overflow.

@@ -1,9 +1,9 @@
-// The two ways of pairing records, behind the calls that the event loop makes.
+// The two ways of pairing records, behind the calls that runner.stet makes as output arrives.
 import ./comparison { Comparison }
 import ./findings { Findings }
 import ./pool { Pool }
 import ./records { Record }
-import ./tally { Side }
+import ./side { Side }
 import ./tolerances { Tolerances }
 
 pub type Pairing = in_order(Comparison) | any_order(Pool)

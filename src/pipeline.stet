@@ -2,8 +2,8 @@
 // that didn't exit with 0, so `crash | grep x` exits with grep's 1, as if the work had been done.
 // The traps in pipeline.bash send notes on such pipelines, in among the version's standard error.
 import exec
+import ./exit_codes { AllowedCode, is_allowed }
 import ./line_shape { LineShape }
-import ./verdict { AllowedCode, is_allowed }
 
 const traps: Str = embed "pipeline.bash"
 

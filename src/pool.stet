@@ -4,8 +4,8 @@ import ./entry { Entry }
 import ./findings { Findings }
 import ./leftovers { Leftovers }
 import ./records { Record }
+import ./side { Side }
 import ./sorter { Sorted, Sorter }
-import ./tally { Side }
 import ./tolerances { Tolerances }
 
 // This is for each sorter, and up to seven are in use at once.

@@ -1,6 +1,7 @@
 // What both versions' outputs are turned into, whatever their format.
 
-// Only JSON has types. In the other formats, every value is text.
+// Only JSON has numbers, booleans and the like. In the other formats a value is text, though in
+// CSV, as in JSON, it may be `malformed`.
 pub type ValueType =
   | text
   | number

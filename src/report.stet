@@ -4,6 +4,8 @@ import system
 import unicode
 import unix
 import ./changes { Change }
+import ./endings { Ending }
+import ./exit_codes { AllowedCode, is_allowed }
 import ./findings { Findings }
 import ./focus
 import ./json_fields
@@ -11,7 +13,7 @@ import ./outputs
 import ./records { Record, Value }
 import ./tally { Counts, FieldChange, Tally }
 import ./tolerances { Tolerances }
-import ./verdict { AllowedCode, Ending, Verdict }
+import ./verdict { Verdict }
 
 // What's known of a version apart from its records. `errors` is the end of its standard error.
 pub data Run { ending: Ending, header: List<Text>? = none, errors: List<u8> = [] }
@@ -131,7 +133,7 @@ fn ending_text(ending: Ending, allowed: [AllowedCode]) -> Text {
       none => "was killed by signal {number}"
     }
     :timed_out => "ran out of time"
-    :left_processes(code) if not verdict.is_allowed(code, allowed) => "exited with {code}"
+    :left_processes(code) if not is_allowed(code, allowed) => "exited with {code}"
     :left_processes(_) => "exited while a process that it started was still running"
     :stopped => "had to be stopped"
     :not_started => "couldn't be started"

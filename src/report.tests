@@ -68,7 +68,7 @@ test "the same records aren't equivalent after an abnormal end" {
 }
 
 // Each ending, with how it's reported and whether it's normal if 1 and 4 are allowed.
-const endings: List<(Ending, Text, Bool)> = [
+const sample_endings: List<(Ending, Text, Bool)> = [
   (:exited(0), "exited with 0", true),
   (:exited(1), "exited with 1", true),
   (:exited(4), "exited with 4", true),
@@ -84,8 +84,8 @@ const endings: List<(Ending, Text, Bool)> = [
 ]
 
 test "an allowed code is as good as 0, and both versions have to give the same one" {
-  (old_ending, remark, is_old_normal) = each(endings)
-  (new_ending, _, is_new_normal) = each(endings)
+  (old_ending, remark, is_old_normal) = each(sample_endings)
+  (new_ending, _, is_new_normal) = each(sample_endings)
   result = Outcome {
     ..outcome(["a"], ["a"]),
     old_run: Run { ending: old_ending, errors: copy "oops".bytes },

@@ -5,8 +5,8 @@ import ./decoder { Decoder, Layout }
 import ./handoff { Exit, Handoff, Trouble }
 import ./pairing { Pairing }
 import ./report { Outcome, Run }
+import ./side { Side }
 import ./supervisor { Commands }
-import ./tally { Side }
 
 // The comparison's end of one version.
 type Reader { side: Side, decoder: Decoder, exit: Exit? = none }

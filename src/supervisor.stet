@@ -4,11 +4,11 @@ import children { Children }
 import cores
 import io
 import tasks
+import ./exit_codes { AllowedCode }
 import ./handoff { Demand, Handoff, Trouble }
 import ./lingering
 import ./pipeline { Unchecked }
-import ./tally { Side }
-import ./verdict { AllowedCode }
+import ./side { Side }
 import ./version { Version }
 
 pub data Commands {

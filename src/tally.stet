@@ -1,8 +1,7 @@
 // Counts the records, and groups the changed ones into kinds.
 import ./changes { Change, How }
 import ./records { Record }
-
-pub type Side = old_version | new_version
+import ./side { Side }
 
 // A matched or a changed pair has one record from each version.
 pub data Counts { matched: Int = 0, changed: Int = 0, old_only: Int = 0, new_only: Int = 0 }

@@ -1,28 +1,7 @@
 // The answer to the user's question, and the exit code that carries it.
+import ./endings { Ending }
+import ./exit_codes { AllowedCode }
 import ./tally { Counts }
-
-// How a version's run ended.
-pub type Ending =
-  | exited(Int)
-  | hid_failure(Int)  // It exited with an allowed code, over a step that exited with this one.
-  | killed(Int)
-  | timed_out
-  | left_processes(Int)  // It exited with this code while something that it started still ran.
-  | stopped              // It needed a terminal, or this program had to stop it.
-  | not_started
-
-// The shell keeps the higher codes for a command that couldn't be run, or that a signal killed.
-pub type AllowedCode = Int where 0 <= it <= 125
-
-pub fn is_allowed(code: Int, allowed: [AllowedCode]) -> Bool {
-  code == 0 or allowed.any(each => each == code)
-}
-
-pub fn Ending.is_normal(self, allowed: [AllowedCode]) -> Bool {
-  claim result == (self is :exited(0) or any code in allowed { self == :exited(code) })
-
-  self is :exited(code) and is_allowed(code, allowed)
-}
 
 // Both versions exited with the same code, which is 0 or one that the user allowed.
 pub spec fn end_well_alike(old_ending: Ending, new_ending: Ending, allowed: [AllowedCode]) -> Bool {

@@ -5,12 +5,13 @@ import exec
 import io
 import streams
 import unix { Machine }
+import ./endings { Ending }
+import ./exit_codes { AllowedCode }
 import ./handoff { Exit, Handoff }
 import ./lingering { Lingering }
 import ./pipeline { Watch }
+import ./side { Side }
 import ./spool { Spool }
-import ./tally { Side }
-import ./verdict { AllowedCode, Ending }
 
 const kept_error_bytes = 1000
 
