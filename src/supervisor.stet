@@ -56,13 +56,13 @@ fn run_to_end(edit running: Children<Side>, edit versions: [Version], edit input
     is_urgent = versions.any(each => each.is_lingering())
     demand: Demand? = if is_urgent { Demand.now } else { await_demand() }
     has_handed_over = hand_over(edit versions)
-    for edit each in versions { each.send_input(edit running, has_input_ended) }
+    for edit each in versions { each.input.send(edit running, has_input_ended) }
 
     began = Clock.monotonic()
     if is_urgent or (demand is not none and not has_handed_over) {
       patience = if demand is some(:now) { lingering.tick } else { 0s }
       match serve(edit running, versions, edit input, patience) {
-        :chunk(chunk) => for edit each in versions { each.add_input(chunk) }
+        :chunk(chunk) => for edit each in versions { each.input.add(chunk) }
         :ended => has_input_ended = true
         :not_yet => {}
       }
@@ -105,7 +105,7 @@ fn serve(
   edit input: io.Reader,
   patience: Duration,
 ) -> Input {
-  if not versions.any(each => each.is_out_of_input()) {
+  if not versions.any(each => each.input.is_starved()) {
     wait(edit running, patience)
     return :not_yet
   }

@@ -3,28 +3,24 @@
 import children { Children }
 import exec
 import io
-import streams
 import unix { Machine }
 import ./endings { Ending }
+import ./error_stream { ErrorStream }
 import ./exit_codes { AllowedCode }
+import ./feed { Feed }
 import ./handoff { Exit, Handoff }
 import ./lingering { Lingering }
 import ./pipeline { Watch }
 import ./side { Side }
 import ./spool { Spool }
 
-const kept_error_bytes = 1000
-
 pub type Version {
   side: Side,
-  input: Spool,
-  unsent: List<u8>? = none,  // the chunk that its pipe had no room for
-  takes_input: Bool = true,
+  pub input: Feed,
   output: Spool,
   output_bytes: Int = 0,       // how much of that is still to be compared
   overflow: io.Error? = none,  // why the rest of it couldn't be stored
-  errors: streams.Tail,
-  watch: Watch?,
+  errors: ErrorStream,
   lingering: Lingering? = none,
   last_look: MonotonicTime,  // when `keep_time` last did anything
   ending: Ending? = none,
@@ -59,46 +55,11 @@ pub fn Version.start(
   if not running.add(side, exec.start(command, options), timeout) { panic("each side starts once") }
   Version {
     side,
-    input: Spool(),
+    input: Feed(side),
     output: Spool(),
-    errors: streams.Tail.new(kept_error_bytes),
-    watch,
+    errors: ErrorStream(watch),
     last_look: Clock.monotonic(),
   }
-}
-
-pub fn Version.is_out_of_input(self) -> Bool {
-  @takes_input and @unsent is none and @input.is_empty()
-}
-
-pub fn Version.add_input(edit self, chunk: [u8]) {
-  if @takes_input { @input.push(chunk) }
-}
-
-// Sends as much as the command has room for, and ends its input once it has had all of it.
-pub fn Version.send_input(edit self, edit running: Children<Side>, has_input_ended: Bool) {
-  while @takes_input {
-    chunk = @unsent.take() else @input.pop() else break
-    match running.send(@side, chunk) {
-      :queued => {}
-      :closed => @stop_input()
-      :full => {
-        @unsent = chunk
-        return
-      }
-    }
-  }
-
-  if @takes_input and has_input_ended {
-    running.close(@side)
-    @stop_input()
-  }
-}
-
-fn Version.stop_input(edit self) {
-  @takes_input = false
-  @unsent = none
-  @input = Spool()
 }
 
 pub fn Version.add_output(edit self, take chunk: List<u8>) {
@@ -118,7 +79,7 @@ pub fn Version.add_output(edit self, take chunk: List<u8>) {
 
 pub fn Version.add_errors(edit self, chunk: [u8]) {
   if edit @lingering is some(clock) { clock.add_output(0) }
-  if edit @watch is some(watch) { @errors.add(watch.sift(chunk)) } else { @errors.add(chunk) }
+  @errors.add(chunk)
 }
 
 // Whether its shell has ended, and it hasn't.
@@ -142,45 +103,15 @@ pub fn Version.keep_time(edit self, edit running: Children<Side>, waited: Durati
 pub fn Version.end(edit self, run: exec.RunResult) {
   claim if succeeds {
     every code: Int {
-      (@ending == Ending.exited(code))
-        == (run.status == :exited(code) and run.complete and not @hides_a_failure(code))
+      (@ending == Ending.exited(code)) == endings.is_clean_exit(code, run, @errors.watch)
     }
   }
 
-  @ending = ending_of(run)
-  if @ending is some(:exited(code)) and @watch is some(watch) {
-    if watch.failure_behind(code) is some(failure) { @ending = Ending.hid_failure(failure) }
-  }
-
+  @ending = Ending.of(run, @errors.watch)
   clock = @lingering.take() else Lingering {}
   if @overflow is some(cause) and not clock.was_cut_off() { fail cause }
   @output_bytes -= clock.cut_bytes()
-  @stop_input()
-}
-
-spec fn Version.hides_a_failure(self, code: Int) -> Bool {
-  @watch is some(watch) and watch.hidden.has(code)
-}
-
-fn ending_of(run: exec.RunResult) -> Ending {
-  // Only a clean exit, with all of the output read, can be a normal end.
-  claim every code: Int {
-    (result == :exited(code)) == (run.status == :exited(code) and run.complete)
-  }
-
-  match run.status {
-    :exited(code) => if run.complete { :exited(code) } else { :left_processes(code) }
-    :killed(signal) => :killed(signal)
-    :timed_out => :timed_out
-    // It was stopped for lingering, so its shell had already ended.
-    :canceled => match run.stop_result {
-      some(:exited(code)) => :left_processes(code)
-      some(:killed(signal)) => :killed(signal)
-      else => :stopped
-    }
-    :needs_terminal | :too_large => :stopped
-    :not_runnable | :failed(_) => :not_started
-  }
+  @input.stop()
 }
 
 // Gives the comparison the next piece, if there is one and there's room for it.
@@ -196,7 +127,7 @@ pub fn Version.hand_over(edit self) -> Bool {
     Handoff.put(@side, :chunk(chunk))
   } else {
     ending = @ending else return false
-    Handoff.put(@side, :exit(Exit { ending, errors: @errors.bytes() }))
+    Handoff.put(@side, :exit(Exit { ending, errors: @errors.last_bytes() }))
     @is_handed_over = true
   }
 
