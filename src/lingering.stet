@@ -1,5 +1,10 @@
-// The one second that a version's processes get after its shell has ended. It leaves out the time
-// in which they may only have been waiting for this program to read their output.
+// The processes that linger after their version's shell has ended. They get one second, which
+// leaves out the time in which they may only have been waiting for this program to read their
+// output.
+import exec
+import io
+import unix { Machine }
+import ./spool { Spool }
 
 const allowance = 1s
 
@@ -13,39 +18,70 @@ const max_pause = 200ms
 // an arbitrary point anyway, so that's put at this many bytes after the shell's end.
 const kept_bytes = 8 << 20
 
-pub data Lingering {
+// Looks out for the end of a shell. `Children` only reports that once all that it started has
+// ended.
+pub type Lookout { last_look: MonotonicTime }
+
+pub fn Lookout.new() -> Lookout { Lookout { last_look: Clock.monotonic() } }
+
+// It only looks once a tick.
+pub fn Lookout.sees_end_of(edit self, shell: exec.ChildId) -> Bool {
+  now = Clock.monotonic()
+  if now - @last_look < tick { return false }
+  @last_look = now
+  pid = Exec.pid(shell)
+  pid > 0 and Machine.process(pid) is :failed(:missing)
+}
+
+// How long a round of the event loop took, and how much of that it was ready to read.
+pub data Round { length: Duration, waited: Duration }
+
+pub type Lingering {
   used: Duration = 0s,
-  bytes: Int = 0,
-  has_new_output: Bool = false,
-  last_output_at: Duration = 0s,  // on the same clock as `used`
+  has_written: Bool = false,       // in this round
+  last_written_at: Duration = 0s,  // on the same clock as `used`
+  stored_bytes: Int = 0,
+  storage_failure: io.Error? = none,  // why no more than that could be stored
 }
 
-// `size` is how much of it was stored for the comparison.
-pub fn Lingering.add_output(edit self, size: Size) {
-  @bytes += size
-  @has_new_output = true
+pub fn Lingering.new() -> Lingering { Lingering {} }
+
+// A process that writes, to either of its streams, may have been waiting for that to be read.
+pub fn Lingering.note_writing(edit self) { @has_written = true }
+
+// Running out of room isn't a failure yet. If the kill cuts the output off, the rest won't be
+// missed.
+pub fn Lingering.store(edit self, take chunk: List<u8>, edit output: Spool) {
+  @note_writing()
+  if @storage_failure is not none { return }
+  size = chunk.size
+  output.push(chunk) catch e {
+    @storage_failure = e
+    return
+  }
+
+  @stored_bytes += size
 }
 
-// Takes how long a round of the event loop took, and how much of that it was ready to read.
-pub fn Lingering.runs_out(edit self, round: Duration, waited: Duration) -> Bool {
-  if replace(edit @has_new_output, false) {
-    @used += min(waited, tick)
-    @last_output_at = @used
+pub fn Lingering.runs_out(edit self, round: Round) -> Bool {
+  if replace(edit @has_written, false) {
+    @used += min(round.waited, tick)
+    @last_written_at = @used
   } else {
-    @used += min(round, 2 * tick)
+    @used += min(round.length, 2 * tick)
   }
 
   @used >= allowance
 }
 
-pub fn Lingering.was_cut_off(self) -> Bool {
-  @used >= allowance and @used - @last_output_at < max_pause
-}
-
-// How much of the end of its output isn't to be compared.
+// How much of the end of the stored output isn't to be compared. It fails if output was lost for
+// lack of room, and not by the kill.
 pub fn Lingering.cut_bytes(self) -> Int {
   // A version that ends in time loses nothing.
-  claim if @used < allowance { result == 0 }
+  claim if succeeds and @used < allowance { result == 0 and @storage_failure is none }
 
-  if @was_cut_off() { max(@bytes - kept_bytes, 0) } else { 0 }
+  was_cut_off = @used >= allowance and @used - @last_written_at < max_pause
+  if was_cut_off { return max(@stored_bytes - kept_bytes, 0) }
+  if @storage_failure is some(cause) { fail cause }
+  0
 }

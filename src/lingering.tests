@@ -1,10 +1,16 @@
+// As if this many bytes had been stored.
+fn Lingering.add_output(edit self, size: Size) {
+  @note_writing()
+  @stored_bytes += size
+}
+
 // Returns how many such rounds it takes to run out.
 fn rounds_allowed(edit clock: Lingering, round: Duration, waited: Duration, bytes: Size?) -> Int {
   var rounds = 0
   loop {
     rounds += 1
     if bytes is some(size) { clock.add_output(size) }
-    if clock.runs_out(round, waited) { return rounds }
+    if clock.runs_out(Round { length: round, waited }) { return rounds }
   }
 }
 

@@ -18,6 +18,11 @@ pub type Spool {
 
 pub fn Spool.new(memory_limit: Size = default_memory_limit) -> Spool { Spool { memory_limit } }
 
+// How many bytes it holds.
+pub fn Spool.size(self) -> Int {
+  @memory_bytes + (@draining?.size else 0) - (@draining?.read_at else 0) + (@filling?.size else 0)
+}
+
 pub fn Spool.is_empty(self) -> Bool { @memory.size == 0 and not @is_on_disk() }
 
 fn Spool.is_on_disk(self) -> Bool { @draining is not none or @filling is not none }

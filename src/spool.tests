@@ -14,6 +14,7 @@ test "bytes come out as they went in" (steps: List<Step>, limit: u8) with scenar
         :pop => popped.append(spool.pop() else [])
       }
 
+      expect spool.size() == pushed.size - popped.size
       expect spool.is_empty() == (popped.size == pushed.size) and spool.memory_bytes < 8
     }
 

@@ -6,7 +6,7 @@ import io
 import tasks
 import ./exit_codes { AllowedCode }
 import ./handoff { Demand, Handoff, Trouble }
-import ./lingering
+import ./lingering { Round }
 import ./pipeline { Unchecked }
 import ./side { Side }
 import ./version { Version }
@@ -48,8 +48,8 @@ pub fn supervise(take job: Job) {
 }
 
 fn run_to_end(edit running: Children<Side>, edit versions: [Version], edit input: io.Reader) {
-  var has_input_ended = false
-  while not versions.all(each => each.is_handed_over) {
+  var has_input_ended = false, round_began = Clock.monotonic()
+  while not versions.all(each => each.is_handed_over()) {
     if tasks.is_canceled() or Handoff.has_given_up() { fail Trouble.interrupted }
 
     // A version waits for a slow comparison, but what outlives its shell can't be kept waiting.
@@ -70,7 +70,9 @@ fn run_to_end(edit running: Children<Side>, edit versions: [Version], edit input
 
     waited = Clock.monotonic() - began
     while running.next() is some(event) { handle(edit versions, event) }
-    for edit each in versions { each.keep_time(edit running, waited) }
+    now = Clock.monotonic()
+    round = Round { length: now - replace(edit round_began, now), waited }
+    for edit each in versions { each.keep_time(edit running, round) }
     _ = hand_over(edit versions)
   }
 }

@@ -2,30 +2,24 @@
 // has to wait for the other version.
 import children { Children }
 import exec
-import io
-import unix { Machine }
 import ./endings { Ending }
 import ./error_stream { ErrorStream }
 import ./exit_codes { AllowedCode }
 import ./feed { Feed }
 import ./handoff { Exit, Handoff }
-import ./lingering { Lingering }
+import ./lingering { Lingering, Lookout, Round }
 import ./pipeline { Watch }
 import ./side { Side }
 import ./spool { Spool }
 
-pub type Version {
-  side: Side,
-  pub input: Feed,
-  output: Spool,
-  output_bytes: Int = 0,       // how much of that is still to be compared
-  overflow: io.Error? = none,  // why the rest of it couldn't be stored
-  errors: ErrorStream,
-  lingering: Lingering? = none,
-  last_look: MonotonicTime,  // when `keep_time` last did anything
-  ending: Ending? = none,
-  pub readonly is_handed_over: Bool = false,  // whether the comparison has been given its exit
-}
+pub type Version { side: Side, pub input: Feed, output: Spool, errors: ErrorStream, stage: Stage }
+
+// A version goes through these in order, though it may end without lingering.
+type Stage =
+  | running(Lookout)
+  | lingering(Lingering)  // Its shell has ended, and something that the shell started hasn't.
+  | ended(ending: Ending, cut_bytes: Int)  // That much of the end of its output isn't compared.
+  | handed_over  // The comparison has been given its output and its exit.
 
 pub fn Version.start(
   edit running: Children<Side>,
@@ -58,77 +52,64 @@ pub fn Version.start(
     input: Feed(side),
     output: Spool(),
     errors: ErrorStream(watch),
-    last_look: Clock.monotonic(),
+    stage: :running(Lookout()),
   }
 }
 
-pub fn Version.add_output(edit self, take chunk: List<u8>) {
-  size = chunk.size
-  if @overflow is none {
-    _ = @output.push(chunk) catch e {
-      // If it's about to be cut off, the rest won't be missed.
-      if @lingering is none { fail e }
-      @overflow = e
-    }
-  }
+pub fn Version.is_lingering(self) -> Bool { @stage is :lingering(_) }
 
-  stored = if @overflow is none { size } else { 0 }
-  @output_bytes += stored
-  if edit @lingering is some(clock) { clock.add_output(stored) }
+pub fn Version.is_handed_over(self) -> Bool { @stage is :handed_over }
+
+pub fn Version.add_output(edit self, take chunk: List<u8>) {
+  if edit @stage is :lingering(late) {
+    late.store(chunk, edit @output)
+  } else {
+    @output.push(chunk)
+  }
 }
 
 pub fn Version.add_errors(edit self, chunk: [u8]) {
-  if edit @lingering is some(clock) { clock.add_output(0) }
+  if edit @stage is :lingering(late) { late.note_writing() }
   @errors.add(chunk)
 }
 
-// Whether its shell has ended, and it hasn't.
-pub fn Version.is_lingering(self) -> Bool { @lingering is not none }
-
-// Call this after each round of the event loop, with how long the round waited for news.
-pub fn Version.keep_time(edit self, edit running: Children<Side>, waited: Duration) {
+// Call this after each round of the event loop.
+pub fn Version.keep_time(edit self, edit running: Children<Side>, round: Round) {
   shell = running.child(@side) else return
-  now = Clock.monotonic()
-  if edit @lingering is some(clock) {
-    if clock.runs_out(now - @last_look, waited) { running.stop(@side) }
-    @last_look = now
-  } else if now - @last_look >= lingering.tick {
-    // The child itself is only seen to end once all that it started has.
-    pid = Exec.pid(shell)
-    if pid > 0 and Machine.process(pid) is :failed(:missing) { @lingering = Lingering {} }
-    @last_look = now
+  match edit @stage {
+    :running(lookout) => if lookout.sees_end_of(shell) { @stage = :lingering(Lingering()) }
+    :lingering(late) => if late.runs_out(round) { running.stop(@side) }
+    :ended(_, _) | :handed_over => {}
   }
 }
 
 pub fn Version.end(edit self, run: exec.RunResult) {
   claim if succeeds {
-    every code: Int {
-      (@ending == Ending.exited(code)) == endings.is_clean_exit(code, run, @errors.watch)
+    @stage is :ended(ending, _) and every code: Int {
+      (ending == :exited(code)) == endings.is_clean_exit(code, run, @errors.watch)
     }
   }
 
-  @ending = Ending.of(run, @errors.watch)
-  clock = @lingering.take() else Lingering {}
-  if @overflow is some(cause) and not clock.was_cut_off() { fail cause }
-  @output_bytes -= clock.cut_bytes()
+  ending = Ending.of(run, @errors.watch)
+  cut_bytes = if @stage is :lingering(late) { late.cut_bytes() } else { 0 }
+  @stage = :ended(ending, cut_bytes)
   @input.stop()
 }
 
 // Gives the comparison the next piece, if there is one and there's room for it.
 pub fn Version.hand_over(edit self) -> Bool {
   claim before Handoff.put(_, piece) {
-    if piece is :exit(exit) { old @ending == exit.ending }
+    if piece is :exit(exit) { old @stage is :ended(ending, _) and ending == exit.ending }
   }
 
-  if @is_handed_over or not Handoff.has_room(@side) { return false }
-  if @output_bytes > 0 {
-    chunk = @output.pop() else panic("the queue has at least that many bytes")
-    @output_bytes -= chunk.size
-    Handoff.put(@side, :chunk(chunk))
+  if @is_handed_over() or not Handoff.has_room(@side) { return false }
+  cut_bytes = if @stage is :ended(_, bytes) { bytes } else { 0 }
+  if @output.size() > cut_bytes {
+    Handoff.put(@side, :chunk(@output.pop() else panic("the queue isn't empty")))
   } else {
-    ending = @ending else return false
+    :ended(ending, _) = @stage else return false
     Handoff.put(@side, :exit(Exit { ending, errors: @errors.last_bytes() }))
-    @is_handed_over = true
+    @stage = :handed_over
   }
 
   true
