@@ -47,45 +47,68 @@ pub fn supervise(take job: Job) {
   }
 }
 
+// Why a round of the event loop would read the versions' output. With no reason it doesn't, and so
+// a version that's ahead of the comparison waits.
+type Need =
+  | nothing     // The comparison is busy, and hasn't asked for more.
+  | next_chunk  // It has taken a chunk, and will want another when it's done with that.
+  | stalled     // It can't go on without more.
+  | lingering   // What outlives its shell only gets a second, so it can't be kept waiting.
+
+// How long a round waits for news of the versions, or none if it leaves them alone. `was_supplied`
+// says that the comparison has just been given something that was already queued.
+table patience(need: Need, was_supplied: Bool) -> Duration? {
+  :lingering  | _     => lingering.tick
+  :nothing    | _     => none
+  _           | true  => none
+  :next_chunk | false => 0s
+  :stalled    | false => lingering.tick
+}
+
 fn run_to_end(edit running: Children<Side>, edit versions: [Version], edit input: io.Reader) {
   var has_input_ended = false, round_began = Clock.monotonic()
   while not versions.all(each => each.is_handed_over()) {
     if tasks.is_canceled() or Handoff.has_given_up() { fail Trouble.interrupted }
+    need = await_need(versions)
 
-    // A version waits for a slow comparison, but what outlives its shell can't be kept waiting.
-    is_urgent = versions.any(each => each.is_lingering())
-    demand: Demand? = if is_urgent { Demand.now } else { await_demand() }
-    has_handed_over = hand_over(edit versions)
+    // What's already queued goes first, since it may be all that the comparison needs.
+    was_supplied = hand_over(edit versions)
     for edit each in versions { each.input.send(edit running, has_input_ended) }
 
-    began = Clock.monotonic()
-    if is_urgent or (demand is not none and not has_handed_over) {
-      patience = if demand is some(:now) { lingering.tick } else { 0s }
-      match serve(edit running, versions, edit input, patience) {
+    wait_began = Clock.monotonic()
+    if patience(need, was_supplied) is some(limit) {
+      match serve(edit running, versions, edit input, limit) {
         :chunk(chunk) => for edit each in versions { each.input.add(chunk) }
         :ended => has_input_ended = true
         :not_yet => {}
       }
     }
 
-    waited = Clock.monotonic() - began
+    waited = Clock.monotonic() - wait_began
     while running.next() is some(event) { handle(edit versions, event) }
     now = Clock.monotonic()
     round = Round { length: now - replace(edit round_began, now), waited }
     for edit each in versions { each.keep_time(edit running, round) }
+
+    // What this round read goes on at once, since the next may begin by waiting for a whole tick.
     _ = hand_over(edit versions)
   }
 }
 
 // Gives up after a tick, since a shell may have ended meanwhile.
-fn await_demand() -> Demand? {
+fn await_need(versions: [Version]) -> Need {
+  if versions.any(each => each.is_lingering()) { return :lingering }
   var demand: Demand? = none
   _ = handoff.changed.wait_until(lingering.tick, () => {
     demand = Handoff.demand()
     demand is not none
   })
 
-  demand
+  match demand {
+    none => :nothing
+    some(:soon) => :next_chunk
+    some(:now) => :stalled
+  }
 }
 
 // Returns whether the comparison got anything.
@@ -105,22 +128,22 @@ fn serve(
   edit running: Children<Side>,
   versions: [Version],
   edit input: io.Reader,
-  patience: Duration,
+  limit: Duration,
 ) -> Input {
   if not versions.any(each => each.input.is_starved()) {
-    wait(edit running, patience)
+    wait(edit running, limit)
     return :not_yet
   }
 
   tasks.cancel_when_with(
     edit running,
     () => next_input(edit input),
-    (edit both) => wait(edit both, patience),
+    (edit both) => wait(edit both, limit),
   )
 }
 
-fn wait(edit running: Children<Side>, patience: Duration) {
-  tasks.limit_waits(patience, () => running.wait())
+fn wait(edit running: Children<Side>, limit: Duration) {
+  tasks.limit_waits(limit, () => running.wait())
 }
 
 fn next_input(edit input: io.Reader) -> Input {
