@@ -10,11 +10,41 @@ const traps: Str = embed "pipeline.bash"
 // A note is this, some text and a line feed.
 const note_start = "\u{0}oldnew "
 
+// What the traps report. A note's text is its name and any process id, or just a pipeline's codes.
+type Note =
+  // A pipeline has ended, and two or more of its steps failed. These are the codes of all its
+  // steps.
+  | codes(List<Int>)
+  // This subshell has reached its first simple command, and has been given an EXIT trap.
+  | began(pid: Text)
+  // This subshell has started another before any simple command of its own, so it has no EXIT trap.
+  | skipped(pid: Text)
+  // This subshell's EXIT trap has run, so its last pipeline was seen.
+  | ended(pid: Text)
+  // An eval may end with a pipeline that's tested, which no trap would see.
+  | tested_eval
+  // The line has run `wait`, which gives a pipeline's code and not those of its steps.
+  | waited
+  // The line was stopped, since it replaces or removes a trap, or has `set +E` or `set +T`.
+  | undoes_traps
+
+fn Note.read(text: Str) -> Note {
+  match text.cut(' ') {
+    ("began", some(pid)) => :began(pid)
+    ("skipped", some(pid)) => :skipped(pid)
+    ("ended", some(pid)) => :ended(pid)
+    ("tested_eval", _) => :tested_eval
+    ("waited", _) => :waited
+    ("undoes_traps", _) => :undoes_traps
+    else => :codes(text.words().filter_map(word => word.to_int()))
+  }
+}
+
 // Why there's no telling whether an allowed code hid a crash.
 pub table Unchecked | reason: Str {
   unseen            | "one that's tested, as by && or if, may be the last in an eval or a subshell"
   background        | "it may have waited for one in the background"
-  own_trap          | "it traps DEBUG, ERR or RETURN, removes an EXIT trap, or has set +E or +T"
+  undoes_traps      | "it traps DEBUG, ERR or RETURN, removes an EXIT trap, or has set +E or +T"
 }
 
 pub type Watch {
@@ -25,8 +55,8 @@ pub type Watch {
   pub readonly hidden: Map<Int, Int> = Map(),
   unseen_ends: Set<Text> = Set(),  // the subshells that a tested pipeline may have ended unseen
   has_tested_eval: Bool = false,
-  has_waited: Bool = false,  // `wait $!` gives a pipeline's code, and not those of its steps
-  has_own_trap: Bool = false,
+  has_waited: Bool = false,
+  has_undone_traps: Bool = false,
 }
 
 // Returns none if the command line has nothing to hide.
@@ -50,7 +80,7 @@ pub fn Watch.sift(edit self, chunk: [u8]) -> List<u8> {
   while rest.cut_bytes(note_start) is (before, some(after))
       and after.cut('\n') is (note, some(later)) {
     errors.extend(before)
-    @read_note(note.utf8_lossy())
+    @add_note(Note.read(note.utf8_lossy()))
     rest = later
   }
 
@@ -61,15 +91,15 @@ pub fn Watch.sift(edit self, chunk: [u8]) -> List<u8> {
   errors
 }
 
-fn Watch.read_note(edit self, note: Str) {
-  match note.cut(' ') {
-    ("own_trap", _) => @has_own_trap = true
-    ("tested_eval", _) => @has_tested_eval = true
-    ("waited", _) => @has_waited = true
-    ("began", some(pid)) => if @shape.may_test_in_bare_step { @unseen_ends.add(pid) }
-    ("skipped", some(pid)) => if @shape.may_test_compound_steps { @unseen_ends.add(pid) }
-    ("ended", some(pid)) => @unseen_ends.swap_remove(pid)
-    else => @add_pipeline(note.words().filter_map(word => word.to_int()).filter(code => code != 0))
+fn Watch.add_note(edit self, note: Note) {
+  match note {
+    :codes(codes) => @add_pipeline(codes.filter(code => code != 0))
+    :began(pid) => if @shape.may_test_in_bare_step { @unseen_ends.add(pid) }
+    :skipped(pid) => if @shape.may_test_compound_steps { @unseen_ends.add(pid) }
+    :ended(pid) => @unseen_ends.swap_remove(pid)
+    :tested_eval => @has_tested_eval = true
+    :waited => @has_waited = true
+    :undoes_traps => @has_undone_traps = true
   }
 }
 
@@ -88,8 +118,8 @@ fn Watch.add_pipeline(edit self, codes: [Int]) {
 
 // Takes the code that the version exited with, and returns that of the step whose failure it hides.
 pub fn Watch.failure_behind(self, code: Int) -> Int? {
-  // The line was stopped before it could undo the traps.
-  if @has_own_trap { fail Unchecked.own_trap }
+  // The line was stopped partway, so its code means nothing.
+  if @has_undone_traps { fail Unchecked.undoes_traps }
   if @hidden.get(code) is some(failure) { return failure }
   if code == 0 or not is_allowed(code, @allowed) { return none }
   if @has_tested_eval or not @unseen_ends.is_empty() { fail Unchecked.unseen }
