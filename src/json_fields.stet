@@ -1,5 +1,6 @@
 // Flattens a JSON value into fields with names such as "address.city" and "items[].price".
 import json
+import ./names { Quoting }
 import ./records { Field, Record, Value, lone_value, unparsed }
 
 // Each field has its whole path, so a long name above many values would take quadratic memory.
@@ -81,15 +82,14 @@ fn member_name(parent: Str, name: Str) -> Text {
 
 // Puts a field's positions into its name, as in "items[2].price".
 pub fn place_of(name: Str, indexes: [Int]) -> Text {
-  var place = "", used = 0, previous = ' ', is_quoted = false, is_escaped = false
+  var place = "", used = 0, previous = ' ', quoting = Quoting()
   for c in name.chars {
-    if previous == '[' and c == ']' and not is_quoted and used < indexes.size {
+    if previous == '[' and c == ']' and not quoting.is_quoted and used < indexes.size {
       place.add_int(indexes[used])
       used += 1
     }
 
-    if c == '"' and not is_escaped { is_quoted = not is_quoted }
-    is_escaped = c == '\\' and is_quoted and not is_escaped
+    quoting.pass(c)
     previous = c
     place.push_char(c)
   }

@@ -24,15 +24,21 @@ pub fn Naming.is_in(self, name: Str, record: Record) -> Bool {
 
 pub fn begins_step(byte: u8) -> Bool { byte is '.' | '[' }
 
+// Follows a path from its start, to tell which characters are in a quoted name such as `["b.c"]`.
+pub type Quoting { pub readonly is_quoted: Bool = false, is_escaped: Bool = false }
+
+pub fn Quoting.new() -> Quoting { Quoting {} }
+
+pub fn Quoting.pass(edit self, c: Char) {
+  if c == '"' and not @is_escaped { @is_quoted = not @is_quoted }
+  @is_escaped = c == '\\' and @is_quoted and not @is_escaped
+}
+
 // A name that ends inside quotes, such as `a["b`, has only part of a member's name.
 fn may_have_fields_below(name: Str) -> Bool {
   claim never panics
 
-  var is_quoted = false, is_escaped = false
-  for byte in name.bytes {
-    if byte == '"' and not is_escaped { is_quoted = not is_quoted }
-    is_escaped = byte == '\\' and is_quoted and not is_escaped
-  }
-
-  not (is_quoted or name.is_empty() or name == lone_value or name == unparsed)
+  var quoting = Quoting()
+  for byte in name.bytes { quoting.pass(Char(byte)) }
+  not (quoting.is_quoted or name.is_empty() or name == lone_value or name == unparsed)
 }
