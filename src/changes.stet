@@ -131,12 +131,9 @@ fn change(field: Field, take was: Value?, take now: Value?) -> Change {
 pub fn Change.how(self) -> How {
   was = @was else return :added
   now = @now else return :removed
-  if was.value_type is :full_container and now.value_type is :empty_container { return :emptied }
-  if was.value_type is :empty_container and now.value_type is :full_container { return :filled }
-  if is_empty(was) != is_empty(now) {
-    return if is_empty(now) { :emptied } else { :filled }
-  }
-
+  (old_content, new_content) = (content_of(was), content_of(now))
+  if is_emptied(old_content, new_content) { return :emptied }
+  if is_emptied(new_content, old_content) { return :filled }
   if was.value_type != now.value_type { return :retyped }
   if Number.read(was.text) is some(a) and Number.read(now.text) is some(b) {
     order = b.compare(a)
@@ -146,7 +143,25 @@ pub fn Change.how(self) -> How {
   how_text_changed(was.text, now.text)
 }
 
-fn is_empty(value: Value) -> Bool { value.text.is_empty() or value.value_type is :null }
+// How much a value holds. Null and "" are blank.
+type Content = blank | scalar | empty_container | full_container
+
+fn content_of(value: Value) -> Content {
+  match value.value_type {
+    :null => :blank
+    :empty_container => :empty_container
+    :full_container => :full_container
+    :text | :number | :boolean | :malformed => if value.text.is_empty() { :blank } else { :scalar }
+  }
+}
+
+// The reverse of each of these is "filled in".
+table is_emptied(was: Content, now: Content) -> Bool {
+  :blank          | _                => false
+  _               | :blank           => true
+  :full_container | :empty_container => true
+  _               | _                => false
+}
 
 fn how_text_changed(was: Str, now: Str) -> How {
   if unicode.words(was).join("") == unicode.words(now).join("") { return :spacing }
