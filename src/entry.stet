@@ -21,11 +21,10 @@ pub fn Entry.new(record: Record, tolerances: Tolerances) -> Entry {
     tolerance = tolerances.for_field(field.name)
     if tolerance.is_ignored { continue }
     value = Value { ..field.value, text: tolerance.normalize(field.value.text) }
-    if tolerances.is_below_key(field.name) {
-      key.push(Field { ..field, value })
-    } else if tolerance.is_key {
-      // A key's own field goes by its text alone.
-      key.push(Field { name: field.name, value: Value { text: value.text } })
+    match tolerances.key_part(field.name, tolerance) {
+      :nothing => {}
+      :text => key.push(Field { name: field.name, value: Value { text: value.text } })
+      :text_and_shape => key.push(Field { ..field, value })
     }
 
     essence.push(Field { ..field, value })

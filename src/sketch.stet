@@ -40,13 +40,10 @@ pub fn Sketch.new(record: Record, tolerances: Tolerances) -> Sketch {
     text = tolerance.normalize(field.value.text)
     sketch.field_count += 1
     sketch.exact = with_shape(sketch.exact, name, field)
-    if tolerance.is_key {
-      key = combine(sketch.key else 0, xxh.xxh64(text, name))
-      sketch.key = if tolerances.is_below_key(field.name) {
-        with_shape(key, name, field)
-      } else {
-        key
-      }
+    match tolerances.key_part(field.name, tolerance) {
+      :nothing => {}
+      :text => sketch.key = with_text(sketch.key, name, text)
+      :text_and_shape => sketch.key = with_shape(with_text(sketch.key, name, text), name, field)
     }
 
     if measure(text, tolerance) is some(number) {
@@ -64,6 +61,11 @@ pub fn Sketch.new(record: Record, tolerances: Tolerances) -> Sketch {
 }
 
 pub fn combine(hash: u64, next: u64) -> u64 { splitmix.mix(hash +% splitmix.increment) ^ next }
+
+// Adds the hash of a field's name and its text to a hash, if there's one yet.
+fn with_text(hash: u64?, name: u64, text: Str) -> u64 {
+  combine(hash else 0, xxh.xxh64(text, name))
+}
 
 // Adds the hash of a field's name, its type and its positions to a hash.
 fn with_shape(hash: u64, name: u64, field: Field) -> u64 {

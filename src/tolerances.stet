@@ -253,8 +253,16 @@ fn Tolerances.name_above(self, field: Str) -> Str? {
   none
 }
 
-pub fn Tolerances.is_below_key(self, field: Str) -> Bool {
-  @keys.any(key => @naming.is_above(key, field))
+// What two records have to agree on in one field, once case and space are applied, to be paired.
+pub type KeyPart =
+  | nothing
+  | text            // A key's own field goes by its name and text, so 1 pairs with "1".
+  | text_and_shape  // Below a key, its type and its positions in arrays count too.
+
+// `tolerance` is the field's own, which every caller has already looked up.
+pub fn Tolerances.key_part(self, field: Str, tolerance: Tolerance) -> KeyPart {
+  if not tolerance.is_key { return :nothing }
+  if @keys.any(key => @naming.is_above(key, field)) { :text_and_shape } else { :text }
 }
 
 // Returns false if it's not a rule.
