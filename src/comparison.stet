@@ -9,6 +9,7 @@ import ./records { Record }
 import ./side { Side }
 import ./tally { Counts, Tally }
 import ./tolerances { Tolerances }
+import ./unseen { Unseen }
 
 // One version has an extra record, but all that follows has matched whichever one it is. The tie is
 // followed a pair at a time, since it can outlast any window. Both backlogs move on together, so
@@ -27,8 +28,7 @@ pub type Comparison {
   tie: Tie? = none,
   // The old and new lines at which the alignment first had to be guessed.
   pub readonly first_guess: (Int, Int)? = none,
-  // The fields that have a tolerance or are keys, and that no record has had so far.
-  pub readonly unseen_fields: List<Text>,
+  pub readonly unseen: Unseen,
 }
   // Every record that has arrived has been counted once, or is still waiting.
   claim @olds.received
@@ -64,19 +64,10 @@ pub type Comparison {
         == outputs.begin_the_same(@olds.history, @news.history, @tally.counts.matched)
   }
 
-  // A name is listed as unseen exactly until some record has a field that it covers.
-  claim every name: Text {
-    @unseen_fields.has(name) == (@tolerances.named_fields().has(name) and not @has_seen(name))
-  }
+  claim @unseen.is_true_of(@olds.history, @news.history, @tolerances)
 
 pub spec fn Comparison.fits(self, likeness: Likeness) -> Bool {
   likeness.fits(@olds.output(), @news.output(), @tolerances)
-}
-
-// Whether any record of either version has had a field that this name covers.
-pub spec fn Comparison.has_seen(self, name: Str) -> Bool {
-  (any record in @olds.history { @tolerances.naming.is_in(name, record) })
-    or (any record in @news.history { @tolerances.naming.is_in(name, record) })
 }
 
 spec fn Comparison.is_on_course(self, likeness: Likeness) -> Bool {
@@ -116,7 +107,7 @@ pub fn Comparison.new(
   max_examples: Size,
 ) -> Comparison {
   Comparison {
-    unseen_fields: tolerances.named_fields(),
+    unseen: Unseen(tolerances),
     tolerances,
     lookahead,
     olds: Backlog(),
@@ -140,7 +131,7 @@ pub fn Comparison.add(edit self, side: Side, take records: List<Record>, is_last
   // It never stalls: it's either finished, or waiting for a version that has more to give.
   claim @is_finished() or @needs(:old_version) or @needs(:new_version)
 
-  @unseen_fields.retain(name => not records.any(record => @tolerances.naming.is_in(name, record)))
+  @unseen.cross_off_all(records, @tolerances.naming)
   edit queue = match side {
     :old_version => @olds
     :new_version => @news

@@ -6,12 +6,12 @@ import ./records { Record }
 import ./side { Side }
 import ./tally { Counts, Tally }
 import ./tolerances { Tolerances }
+import ./unseen { Unseen }
 
 pub type Findings {
   pub readonly tolerances: Tolerances,
   pub readonly tally: Tally,
-  // The fields that have a tolerance or are keys, and that no record has had.
-  pub readonly unseen_fields: List<Text>,
+  pub readonly unseen: Unseen,
   // The old and new lines at which the alignment first had to be guessed.
   pub readonly first_guess: (Int, Int)? = none,
   pub readonly unpaired: Int = 0,  // the records that are one-sided because their key repeats
@@ -38,9 +38,7 @@ pub type Findings {
       and (@tally.tolerated == 0) == outputs.begin_the_same(@olds, @news, @olds.size)
   }
 
-  claim every name: Text {
-    @unseen_fields.has(name) == (@tolerances.named_fields().has(name) and not @has_seen(name))
-  }
+  claim @unseen.is_true_of(@olds, @news, @tolerances)
 
 pub spec fn Findings.size(self, side: Side) -> Int {
   if side is :old_version { @olds.size } else { @news.size }
@@ -50,10 +48,8 @@ pub spec fn Findings.has_only_matches(self) -> Bool {
   @tally.counts == Counts { matched: @tally.counts.matched }
 }
 
-// Whether any record of either version has a field that this name covers.
 pub spec fn Findings.has_seen(self, name: Str) -> Bool {
-  (any record in @olds { @tolerances.naming.is_in(name, record) })
-    or (any record in @news { @tolerances.naming.is_in(name, record) })
+  unseen.is_seen(name, @tolerances.naming, @olds, @news)
 }
 
 pub spec fn Findings.lacks_a_named_field(self) -> Bool {
@@ -74,14 +70,14 @@ pub fn Findings.of(take compared: Comparison) -> Findings {
     is_in_order: proof_only(true),
     tolerances: compared.tolerances,
     tally: compared.tally,
-    unseen_fields: compared.unseen_fields,
+    unseen: compared.unseen,
     first_guess: compared.first_guess,
   }
 }
 
 // Begins with no records, for a caller that pairs them itself.
 pub fn Findings.new(take tolerances: Tolerances, max_examples: Size) -> Findings {
-  Findings { unseen_fields: tolerances.named_fields(), tolerances, tally: Tally(max_examples) }
+  Findings { unseen: Unseen(tolerances), tolerances, tally: Tally(max_examples) }
 }
 
 // Whether the pair matches is decided here, whatever brought the two together.
@@ -89,8 +85,8 @@ pub fn Findings.add_pair(edit self, was: Record, now: Record) {
   proved require not @is_in_order
   claim @olds == old @olds + [was] and @news == old @news + [now]
 
-  naming = @tolerances.naming
-  @unseen_fields.retain(name => not naming.is_in(name, was) and not naming.is_in(name, now))
+  @unseen.cross_off(was, @tolerances.naming)
+  @unseen.cross_off(now, @tolerances.naming)
   @tally.add_pair(was, now, changes.between(was, now, @tolerances))
   @olds = proof_only(@olds + [was])
   @news = proof_only(@news + [now])
@@ -101,7 +97,7 @@ pub fn Findings.add_one_sided(edit self, side: Side, record: Record) {
   claim @olds == if side is :old_version { old @olds + [record] } else { old @olds }
   claim @news == if side is :new_version { old @news + [record] } else { old @news }
 
-  @unseen_fields.retain(name => not @tolerances.naming.is_in(name, record))
+  @unseen.cross_off(record, @tolerances.naming)
   @tally.add_one_sided(side, record)
   match side {
     :old_version => @olds = proof_only(@olds + [record])

@@ -65,7 +65,7 @@ pub fn Outcome.verdict(self) -> Verdict {
 // A name that was never seen may be a misspelling of a field that "*" has excused.
 fn Outcome.is_in_doubt(self) -> Bool {
   @findings.tolerances.has_wildcard
-    and not @findings.unseen_fields.is_empty()
+    and not @findings.unseen.names.is_empty()
     and (@findings.tally.tolerated > 0
       or @columns_despite_wildcard(@old_run) != @columns_despite_wildcard(@new_run))
 }
@@ -161,7 +161,7 @@ fn count_table(rows: [(Int, Text)]) -> Text {
 }
 
 fn Outcome.unseen_text(self) -> Text {
-  @findings.unseen_fields.map(name => "Warning: no record has the field {quoted(name)}.\n").join("")
+  @findings.unseen.names.map(name => "Warning: no record has the field {quoted(name)}.\n").join("")
 }
 
 fn Outcome.unpaired_text(self) -> Text {
