@@ -13,10 +13,11 @@ import ./exit_codes { AllowedCode }
 import ./handoff { Handoff, Slots, Trouble }
 import ./pairing { Pairing }
 import ./pool { Pool }
-import ./report { Outcome }
+import ./report
 import ./runner
 import ./supervisor { Commands, Job, Threads }
 import ./tolerances { InexactKey, Tolerances, UnknownRule }
+import ./verdict { Outcome }
 
 // Feeds the same input to two versions of a command, and reports how their outputs differ. Exits
 // with 0 if they're equivalent, 1 if they differ, 2 if they couldn't be compared or * may have
@@ -130,7 +131,7 @@ fn compare(options: Options) -> u8 {
     }
   }
 
-  io.write_stdout(outcome.text(options.kinds)) catch e {
+  io.write_stdout(report.text_of(outcome, options.kinds)) catch e {
     return trouble("the report is incomplete: {e}")
   }
 

@@ -9,95 +9,25 @@ import ./exit_codes { AllowedCode, is_allowed }
 import ./findings { Findings }
 import ./focus
 import ./json_fields
-import ./outputs
 import ./records { Record, Value }
-import ./tally { Counts, FieldChange, Tally }
+import ./tally { FieldChange, Tally }
 import ./tolerances { Tolerances }
-import ./verdict { Verdict }
+import ./verdict { Outcome, Run, Verdict }
 
-// What's known of a version apart from its records. `errors` is the end of its standard error.
-pub data Run { ending: Ending, header: List<Text>? = none, errors: List<u8> = [] }
-
-pub data Outcome {
-  old_run: Run,
-  new_run: Run,
-  findings: Findings,
-  allowed_codes: List<AllowedCode> = [],  // the exit codes that are as good as 0
-}
-
-// Both versions exited with the same allowed code, and their whole outputs match record for record.
-// In any order, that's record for partner, so they must all have been paired.
-pub spec fn Outcome.shows_equivalence(self) -> Bool {
-  verdict.end_well_alike(@old_run.ending, @new_run.ending, @allowed_codes)
-    and @has_same_header()
-    and outputs.all_match(@findings.olds, @findings.news, @findings.tolerances)
-    and (@findings.is_in_order or @findings.has_only_matches())
-}
-
-// Outputs that match have the very same fields, and "*" hides no difference between their headers.
-pub spec fn Outcome.needs_no_excuse(self) -> Bool {
-  outputs.begin_the_same(@findings.olds, @findings.news, @findings.olds.size)
-    and @columns_despite_wildcard(@old_run) == @columns_despite_wildcard(@new_run)
-}
-
-pub fn Outcome.verdict(self) -> Verdict {
-  claim (result is :equivalent | :unseen_field) == @shows_equivalence()
-  claim (result is :unseen_field)
-    == (@shows_equivalence()
-      and @findings.tolerances.has_wildcard
-      and @findings.lacks_a_named_field()
-      and not @needs_no_excuse())
-  claim if result is :equivalent {
-    verdict.end_well_alike(@old_run.ending, @new_run.ending, @allowed_codes)
-      and @findings.tally.counts == Counts { matched: @findings.tally.counts.matched }
-  }
-
-  verdict.judge(
-    @old_run.ending,
-    @new_run.ending,
-    @allowed_codes,
-    @findings.tally.counts,
-    @has_same_header(),
-    @is_in_doubt(),
-  )
-}
-
-// A name that was never seen may be a misspelling of a field that "*" has excused.
-fn Outcome.is_in_doubt(self) -> Bool {
-  @findings.tolerances.has_wildcard
-    and not @findings.unseen.names.is_empty()
-    and (@findings.tally.tolerated > 0
-      or @columns_despite_wildcard(@old_run) != @columns_despite_wildcard(@new_run))
-}
-
-fn Outcome.has_same_header(self) -> Bool {
-  @compared_columns(@old_run) == @compared_columns(@new_run)
-}
-
-fn Outcome.compared_columns(self, run: Run) -> List<Text> {
-  (run.header else []).filter(name => not @findings.tolerances.for_field(name).is_ignored)
-}
-
-// Leaves out only the columns that are ignored by name.
-fn Outcome.columns_despite_wildcard(self, run: Run) -> List<Text> {
-  declared = @findings.tolerances
-  named = declared.named_fields()
-  (run.header else []).filter(name => not (named.has(name) and declared.for_field(name).is_ignored))
-}
-
-pub fn Outcome.text(self, max_listed: Size) -> Text {
-  totals = @findings.tally
+pub fn text_of(outcome: Outcome, max_listed: Size) -> Text {
+  findings = outcome.findings
+  totals = findings.tally
   sections = [
-    headline(@verdict()),
-    @run_text("old", @old_run, @findings.old_count())
-      + @run_text("new", @new_run, @findings.new_count()),
+    headline(outcome.verdict()),
+    run_text("old", outcome.old_run, findings.old_count(), outcome.allowed_codes)
+      + run_text("new", outcome.new_run, findings.new_count(), outcome.allowed_codes),
     counts_text(totals),
-    @unseen_text(),
-    @unpaired_text(),
-    @guess_text(),
-    @exit_codes_text(),
-    @header_text(),
-    kinds_text(totals, @findings.tolerances, max_listed),
+    unseen_text(findings),
+    unpaired_text(findings),
+    guess_text(findings),
+    exit_codes_text(outcome),
+    header_text(outcome),
+    kinds_text(totals, findings.tolerances, max_listed),
     fields_text(totals, max_listed),
     one_sided_text("old", totals.counts.old_only, totals.old_only_examples),
     one_sided_text("new", totals.counts.new_only, totals.new_only_examples),
@@ -114,9 +44,9 @@ fn headline(answer: Verdict) -> Text {
   }
 }
 
-fn Outcome.run_text(self, name: Str, run: Run, records: Int) -> Text {
-  var text = "{name}: {records.with_noun("record")}, {ending_text(run.ending, @allowed_codes)}\n"
-  if not run.ending.is_normal(@allowed_codes) {
+fn run_text(name: Str, run: Run, records: Int, allowed: [AllowedCode]) -> Text {
+  var text = "{name}: {records.with_noun("record")}, {ending_text(run.ending, allowed)}\n"
+  if not run.ending.is_normal(allowed) {
     for line in run.errors.utf8_lossy().lines().last_items(5) {
       text.add("  | {printf.replace_control_chars(line)}\n")
     }
@@ -160,30 +90,31 @@ fn count_table(rows: [(Int, Text)]) -> Text {
   rows.map(((count, label)) => "  {count.with_commas().pad_start(width)}  {label}\n").join("")
 }
 
-fn Outcome.unseen_text(self) -> Text {
-  @findings.unseen.names.map(name => "Warning: no record has the field {quoted(name)}.\n").join("")
+fn unseen_text(findings: Findings) -> Text {
+  findings.unseen.names.map(name => "Warning: no record has the field {quoted(name)}.\n").join("")
 }
 
-fn Outcome.unpaired_text(self) -> Text {
-  if @findings.unpaired == 0 { return "" }
-  "Warning: {@findings.unpaired.with_noun("record")} couldn't be paired, since their key repeats.\n"
+fn unpaired_text(findings: Findings) -> Text {
+  if findings.unpaired == 0 { return "" }
+  "Warning: {findings.unpaired.with_noun("record")} couldn't be paired, since their key repeats.\n"
 }
 
-fn Outcome.guess_text(self) -> Text {
-  (old_line, new_line) = @findings.first_guess else return ""
+fn guess_text(findings: Findings) -> Text {
+  (old_line, new_line) = findings.first_guess else return ""
   "Warning: from old line {old_line} and new line {new_line}, the outputs had too little in common\n"
     + "to be sure of the alignment. If a long run is missing there, raise --lookahead.\n"
 }
 
-fn Outcome.exit_codes_text(self) -> Text {
-  (:exited(old_code), :exited(new_code)) = (@old_run.ending, @new_run.ending) else return ""
-  if old_code == new_code or @verdict() is :abnormal { return "" }
+fn exit_codes_text(outcome: Outcome) -> Text {
+  (:exited(old_code), :exited(new_code)) =
+    (outcome.old_run.ending, outcome.new_run.ending) else return ""
+  if old_code == new_code or outcome.verdict() is :abnormal { return "" }
   "The exit codes differ\n  old: {old_code}\n  new: {new_code}\n"
 }
 
-fn Outcome.header_text(self) -> Text {
-  if @has_same_header() { return "" }
-  "The headers differ\n  old: {columns_text(@old_run)}\n  new: {columns_text(@new_run)}\n"
+fn header_text(outcome: Outcome) -> Text {
+  if outcome.has_same_header() { return "" }
+  "The headers differ\n  old: {columns_text(outcome.old_run)}\n  new: {columns_text(outcome.new_run)}\n"
 }
 
 fn columns_text(run: Run) -> Text { (run.header else return "(none)").map(quoted).join(", ") }

@@ -1,25 +1,12 @@
-import ./comparison { Comparison }
-import ./samples { declared, json_record, numbered }
-
-const normal = Run { ending: :exited(0) }
-
-fn outcome_of(take olds: List<Record>, take news: List<Record>, rules: [Str] = []) -> Outcome {
-  var compared = Comparison(declared(rules), 100, 1)
-  compared.add(:old_version, olds, true)
-  compared.add(:new_version, news, true)
-  Outcome { old_run: normal, new_run: normal, findings: Findings.of(compared) }
-}
-
-fn outcome(olds: [Text], news: [Text], rules: [Str] = []) -> Outcome {
-  outcome_of(numbered(olds), numbered(news), rules)
-}
+import ./samples { declared, json_record }
+import ./verdict { outcome, outcome_of }
 
 test "the commonest kinds come first, and the rest are summed up" {
   olds: List<Text> = [
     "id=1;n=a;p=1", "id=2;n=b;p=1", "id=3;n=c;p=1", "id=4;n=d;p=1", "id=5;p=1", "id=6;n=f",
   ]
   news: List<Text> = ["id=1;n=A;p=3", "id=2;n=B;p=1", "id=3;n=C;p=1", "id=4;p=1", "id=5;p=2"]
-  expect outcome(olds, news, ["p=1"]).text(2) == """
+  expect text_of(outcome(olds, news, ["p=1"]), 2) == """
     DIFFERENT
 
     old: 6 records, exited with 0
@@ -51,79 +38,20 @@ test "the commonest kinds come first, and the rest are summed up" {
     """
 }
 
-test "the same records aren't equivalent after an abnormal end" {
-  ending: Ending = each(
-    :exited(1),
-    :killed(9),
-    :timed_out,
-    :left_processes(0),
-    :hid_failure(9),
-    :stopped,
-    :not_started,
-  )
-  var result = outcome(["a"], ["a"])
-  expect result.verdict() == :equivalent
-  if each(true, false) { result.old_run.ending = ending } else { result.new_run.ending = ending }
-  expect result.verdict() == :abnormal and not result.text(1).contains("EQUIVALENT")
-}
-
-// Each ending, with how it's reported and whether it's normal if 1 and 4 are allowed.
-const sample_endings: List<(Ending, Text, Bool)> = [
-  (:exited(0), "exited with 0", true),
-  (:exited(1), "exited with 1", true),
-  (:exited(4), "exited with 4", true),
-  (:exited(5), "exited with 5", false),
-  (:hid_failure(9), "exited with 9", false),
-  (:killed(1), "was killed by SIGHUP", false),
-  (:left_processes(0), "exited while a process that it started was still running", false),
-  (:left_processes(4), "exited while a process that it started was still running", false),
-  (:left_processes(5), "exited with 5", false),
-  (:timed_out, "ran out of time", false),
-  (:stopped, "had to be stopped", false),
-  (:not_started, "couldn't be started", false),
-]
-
-test "an allowed code is as good as 0, and both versions have to give the same one" {
-  (old_ending, remark, is_old_normal) = each(sample_endings)
-  (new_ending, _, is_new_normal) = each(sample_endings)
-  result = Outcome {
-    ..outcome(["a"], ["a"]),
-    old_run: Run { ending: old_ending, errors: copy "oops".bytes },
-    new_run: Run { ending: new_ending },
-    allowed_codes: [1, 4],
-  }
-
-  are_normal = is_old_normal and is_new_normal
-  expect result.verdict().exit_code == if are_normal { Int(old_ending != new_ending) } else { 3 }
-  text = result.text(1)
-  expect text.contains("old: 1 record, {remark}\n")
-  expect text.contains("  | oops\n") == not is_old_normal
-  expect text.contains("The exit codes differ") == (are_normal and old_ending != new_ending)
-}
-
 test "a tolerance for a field that never appears gets a warning" {
-  text = outcome(["a=1"], ["a=1;b=1"], ["a=1", "b=ignore", "typo=1", "*=case"]).text(1)
+  text = text_of(outcome(["a=1"], ["a=1;b=1"], ["a=1", "b=ignore", "typo=1", "*=case"]), 1)
   expect text.count("Warning") == 1 and text.contains(`no record has the field "typo"`)
-}
-
-test "headers have to agree, apart from ignored columns" {
-  var result = outcome([], [], ["stamp=ignore"])
-  result.old_run.header = ["a", "b"]
-  result.new_run.header = ["a", "stamp", "b"]
-  expect result.verdict() == :equivalent
-  result.new_run.header = ["b", "a"]
-  expect result.verdict() == :different and result.text(1).contains(`new: "b", "a"`)
 }
 
 test "an example shows the difference, even if it's invisible or deep in a long value" {
   expect escaped("é \t\u{a0}\u{1b}" + system.decode_file_name([0xe9])) == `é \t\u{a0}\u{1b}\xe9`
   padding = "é".repeat(500)
-  text = outcome(["{padding}old{padding}"], ["{padding}new{padding}"]).text(1)
+  text = text_of(outcome(["{padding}old{padding}"], ["{padding}new{padding}"]), 1)
   expect text.contains("éoldé") and text.contains("énewé") and text.size < 600
 }
 
 test "an example tells a tab from a backslash and a t" {
-  expect outcome(["a\tb"], [`a\tb`]).text(1).contains(`line: "a\tb" -> "a\\tb"`)
+  expect text_of(outcome(["a\tb"], [`a\tb`]), 1).contains(`line: "a\tb" -> "a\\tb"`)
 }
 
 test "two different values are never shown alike" {
@@ -190,7 +118,7 @@ test "an example shows three changes of each part, in order, and counts all the 
   if left_out == 1 { expected.push("and 1 more change") }
   if left_out > 1 { expected.push("and {left_out.with_commas()} more changes") }
   (was, now) = (arrays_record(lists, _ => "5"), arrays_record(lists, made => made.text))
-  text = outcome_of([was], [now]).text(1)
+  text = text_of(outcome_of([was], [now]), 1)
   expect text.lines().filter_map(line => line.strip_prefix("      ")).join("\n")
     == expected.join("\n")
 }
@@ -297,11 +225,14 @@ test "a long value is shown from 50 bytes before the first difference that isn't
   was = "{indent}{pieces.map(piece => piece.was).join("")}{filler}"
   now = "{pieces.map(piece => piece.now).join("")}{filler}"
   rest = "z".repeat(49)
-  text = outcome(
-    ["{was}1{rest}z"],
-    ["{now}9{rest}z"],
-    rules.map(rule => "line={rule}").map(rule => rule[..]),
-  ).text(1)
+  text = text_of(
+    outcome(
+      ["{was}1{rest}z"],
+      ["{now}9{rest}z"],
+      rules.map(rule => "line={rule}").map(rule => rule[..]),
+    ),
+    1,
+  )
   lead = (if was.size > 50 { "..." } else { "" }, if now.size > 50 { "..." } else { "" })
   expect text.contains("line: \"{lead.0}{filler}1{rest}...\" -> \"{lead.1}{filler}9{rest}...\"\n")
 }
@@ -311,10 +242,10 @@ test "a rule that excuses nothing in a long value doesn't move the cut" {
   start = "é".repeat(100)
   (olds, news) = (start + was, start + now)
   rules = each(["line=case"], ["line=space"])
-  expect outcome([olds], [news], rules).text(1) == outcome([olds], [news]).text(1)
+  expect text_of(outcome([olds], [news], rules), 1) == text_of(outcome([olds], [news]), 1)
 }
 
 test "a word that was added after a long gap is shown" {
-  text = outcome(["a"], ["a{" ".repeat(200)}word"], ["line=space"]).text(1)
+  text = text_of(outcome(["a"], ["a{" ".repeat(200)}word"], ["line=space"]), 1)
   expect text.contains("word\"")
 }

@@ -4,9 +4,9 @@ import tasks
 import ./decoder { Decoder, Layout }
 import ./handoff { Exit, Handoff, Trouble }
 import ./pairing { Pairing }
-import ./report { Outcome, Run }
 import ./side { Side }
 import ./supervisor { Commands }
+import ./verdict { Outcome, Run }
 
 // The comparison's end of one version.
 type Reader { side: Side, decoder: Decoder, exit: Exit? = none }
