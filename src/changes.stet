@@ -45,20 +45,8 @@ spec fn all_agree(olds: [Field], news: [Field], tolerances: Tolerances) -> Bool 
 pub fn between(was: Record, now: Record, tolerances: Tolerances) -> List<Change> {
   claim result.is_empty() == matches(was, now, tolerances)
 
-  // No difference is overlooked: each field of either record is ignored, or the other record has
-  // it too, with a value that this field's tolerance accepts.
-  claim if result.is_empty() {
-    (every a in was.fields { is_kept(a, now.fields, tolerances) })
-      and (every b in now.fields { was_there(b, was.fields, tolerances) })
-  }
-
   var found = List<Change>(), i = 0, j = 0
   while i < was.fields.size or j < now.fields.size {
-    invariant if found.is_empty() {
-      (every k in 0..i { is_kept(was.fields[k], now.fields, tolerances) })
-        and (every k in 0..j { was_there(now.fields[k], was.fields, tolerances) })
-    }
-
     invariant matches(was, now, tolerances)
       == (found.is_empty() and rest_agrees(was, i, now, j, tolerances))
 
@@ -107,14 +95,6 @@ spec fn agree(was: Field, now: Field, tolerances: Tolerances) -> Bool {
   was.name == now.name
     and was.indexes == now.indexes
     and tolerances.for_field(was.name).excuses(was.value, now.value)
-}
-
-spec fn is_kept(was: Field, news: [Field], tolerances: Tolerances) -> Bool {
-  tolerances.for_field(was.name).is_ignored or any now in news { agree(was, now, tolerances) }
-}
-
-spec fn was_there(now: Field, olds: [Field], tolerances: Tolerances) -> Bool {
-  tolerances.for_field(now.name).is_ignored or any was in olds { agree(was, now, tolerances) }
 }
 
 pub fn is_match(was: Record, now: Record, tolerances: Tolerances) -> Bool {

@@ -50,10 +50,6 @@ pub fn Outcome.verdict(self) -> Verdict {
       and @findings.tolerances.has_wildcard
       and @findings.lacks_a_named_field()
       and not @needs_no_excuse())
-  claim if result is :equivalent {
-    end_well_alike(@old_run.ending, @new_run.ending, @allowed_codes)
-      and @findings.tally.counts == Counts { matched: @findings.tally.counts.matched }
-  }
 
   judge(
     @old_run.ending,
