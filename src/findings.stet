@@ -90,6 +90,10 @@ pub fn Findings.add_pair(edit self, was: Record, now: Record) {
   @tally.add_pair(was, now, changes.between(was, now, @tolerances))
   @olds = proof_only(@olds + [was])
   @news = proof_only(@news + [now])
+  prove if @has_only_matches() {
+    outputs.begin_the_same(@olds, @news, @olds.size)
+      == (outputs.begin_the_same(old @olds, old @news, old @olds.size) and was.fields == now.fields)
+  }
 }
 
 pub fn Findings.add_one_sided(edit self, side: Side, record: Record) {
