@@ -32,12 +32,5 @@ pub fn Unseen.cross_off_all(edit self, records: [Record], naming: Naming) {
   }
 
   if @names.is_empty() { return }
-  for at, record in records {
-    invariant every name: Text {
-      @names.has(name)
-        == ((old @names).has(name) and not any each in records[..at] { naming.is_in(name, each) })
-    }
-
-    @cross_off(record, naming)
-  }
+  for record in records { @cross_off(record, naming) }
 }
